@@ -1,0 +1,37 @@
+// What "the least time" means. These definitions are far too slow to run, and are here for the
+// proofs: plan.stet works the same numbers out quickly, and is proved to agree.
+import ./hotel { Floor, Hotel }
+import ./position { Outcome, Position }
+
+// The least time in which the limit is sure to be found from here, whatever the hotel answers.
+pub spec fn least_time(hotel: Hotel, position: Position) -> Int {
+  decreases (position.highest - position.lowest, 2, 0)
+
+  if position.is_solved() or position.is_stranded() { return 0 }
+  least_up_to(hotel, position, position.reach())
+}
+
+// The same, if the next test has to be on floor `top` or below it.
+pub spec fn least_up_to(hotel: Hotel, position: Position, top: Floor) -> Int {
+  require position.can_test(top)
+  decreases (position.highest - position.lowest, 1, top)
+
+  worst = max(time_if(hotel, position, top, :survived), time_if(hotel, position, top, :died))
+  if top == position.lowest + 1 { return worst }
+  min(worst, least_up_to(hotel, position, top - 1))
+}
+
+// The time for one test with this outcome, and for the best play after it.
+pub spec fn time_if(hotel: Hotel, position: Position, floor: Floor, outcome: Outcome) -> Int {
+  require position.can_test(floor)
+  decreases (position.highest - position.lowest, 0, 0)
+
+  position.minutes_for(hotel, floor, outcome) + least_time(hotel, position.after(floor, outcome))
+}
+
+// The time for a test whose outcome is chosen to hurt, and for the best play after it.
+pub spec fn worst_time(hotel: Hotel, position: Position, floor: Floor) -> Int {
+  require position.can_test(floor)
+
+  max(time_if(hotel, position, floor, :survived), time_if(hotel, position, floor, :died))
+}
