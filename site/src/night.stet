@@ -1,0 +1,142 @@
+// One night's play, from the first trip until the limit is named or the night is lost.
+import ./choices
+import ./hotel { Floor, Hotel }
+import ./minimax { least_time, worst_time }
+import ./plan { Plan }
+import ./position { Outcome, Position, opening }
+
+// Dawn comes this many minutes after the target time.
+pub const grace = 30
+
+// One test. The cards are numbered from 1, in the order that they're used.
+pub data Trip { from: Position, floor: Floor, card: Int, outcome: Outcome, minutes: Int }
+  where from.can_test(floor)
+
+pub fn Trip.agrees_with(self, limit: Int) -> Bool { (@outcome == :survived) == (@floor <= limit) }
+
+pub type Ending = found(limit: Floor) | wrong(named: Floor, limit: Floor) | stranded | too_late
+
+pub type Night {
+  pub readonly plan: Frozen<Plan>,
+  pub readonly trips: List<Trip>,
+  pub readonly position: Position,
+  pub readonly spent: Int,
+  named: Floor?,
+}
+  // The limits that are left are exactly those that agree with every answer. A Position always
+  // leaves at least one, so the hotel never contradicts itself.
+  claim @position.highest <= @plan.hotel.floors
+  claim every trip in @trips { trip.from.highest <= @plan.hotel.floors }
+  claim every limit in 0..=@plan.hotel.floors {
+    @position.allows(limit) == every trip in @trips { trip.agrees_with(limit) }
+  }
+  // Each death costs a card, and a card that has died is never tried again.
+  claim @position.cards == @plan.hotel.cards - @trips.count(trip => trip.outcome == :died)
+  claim every trip in @trips {
+    1 <= trip.card <= @plan.hotel.cards
+      and trip.card + (if trip.outcome == :died { 1 } else { 0 })
+        <= card_in_hand(@plan.hotel, @position)
+  }
+  claim every later in 0..@trips.size {
+    every earlier in 0..later {
+      if @trips[earlier].outcome == :died { @trips[earlier].card < @trips[later].card }
+    }
+  }
+  // The clock is the sum of the trips, and nobody finds the limit in less than the target.
+  claim @spent == @trips.sum(trip => trip.minutes)
+  claim @position.is_stranded()
+    or @spent + least_time(@plan.hotel, @position) >= least_time(@plan.hotel, opening(@plan.hotel))
+
+pub fn card_in_hand(hotel: Hotel, position: Position) -> Int { hotel.cards - position.cards + 1 }
+
+pub fn Night.new(plan: Frozen<Plan>) -> Night {
+  claim result.plan.hotel == plan.hotel and result.position == opening(plan.hotel)
+  claim result.trips.is_empty() and result.named is none
+
+  Night { plan, trips: [], position: opening(plan.hotel), spent: 0, named: none }
+}
+
+// The minutes from the start of the night until dawn.
+pub fn Night.dawn(self) -> Int { @plan.target() + grace }
+
+// It's none while the night is still being played.
+pub fn Night.ending(self) -> Ending? {
+  // A night is won only in time, and only by naming the one limit that the answers leave.
+  claim (result is some(:found(_)))
+    == (@position.is_solved() and @named == @position.lowest and @spent < @dawn())
+  claim if result is some(:found(limit)) { @named == limit }
+
+  // A limit that's shown to refute a guess agrees with the answers too.
+  claim if result is some(:wrong(named, limit)) { limit != named and @position.allows(limit) }
+
+  if @position.is_stranded() { return Ending.stranded }
+  if @spent >= @dawn() { return Ending.too_late }
+  named = try @named
+  if named != @position.highest { return Ending.wrong(named, @position.highest) }
+  if named != @position.lowest { return Ending.wrong(named, @position.lowest) }
+  Ending.found(named)
+}
+
+pub fn Night.can_test(self, floor: Int) -> Bool { @ending() is none and @position.can_test(floor) }
+
+pub fn Night.can_name(self, floor: Int) -> Bool { @ending() is none and @position.allows(floor) }
+
+// Rides to a floor and tries a card there. Returns false if that isn't allowed now.
+pub fn Night.try_card(edit self, floor: Floor) -> Bool {
+  spec hotel = old @plan.hotel
+  spec from = old @position
+  claim result == (old self).can_test(floor)
+  claim if not result { identical(self, old self) }
+  claim @plan.hotel == hotel and @named == old @named
+  claim if result {
+    @trips.size == old @trips.size + 1 and @trips[..@trips.size - 1] == old @trips
+  }
+
+  // The porter pays for the trip and its distance, and for the way back if the card dies.
+  claim if result {
+    trip = @trips[@trips.size - 1]
+    way_back = if trip.outcome == :died { hotel.per_floor * floor + hotel.per_return } else { 0 }
+    trip.from == from
+      and trip.floor == floor
+      and trip.minutes == hotel.per_trip + hotel.per_floor * (floor - from.porter) + way_back
+      and @position.porter == if trip.outcome == :died { 0 } else { floor }
+  }
+
+  // Of the two answers, the hotel gives the one that makes the night longer.
+  claim if result {
+    if from.after(floor, :died).is_stranded() {
+      @position.is_stranded()
+    } else {
+      @spent + least_time(hotel, @position) == old @spent + worst_time(hotel, from, floor)
+    }
+  }
+
+  if not @can_test(floor) { return false }
+  proof choices.no_floor_is_quicker(hotel, from, min(floor, from.reach()), from.reach())
+  outcome = choices.answer(@plan.value, @position, floor)
+  minutes = @position.minutes_for(@plan.hotel, floor, outcome)
+  card = card_in_hand(@plan.hotel, @position)
+  @trips.push(Trip { from: @position, floor, card, outcome, minutes })
+  @position = @position.after(floor, outcome)
+  @spent += minutes
+  true
+}
+
+// Names the limit, which ends the night. Returns false if the answers already rule that floor out.
+pub fn Night.name_limit(edit self, floor: Floor) -> Bool {
+  claim result == (old self).can_name(floor)
+  claim identical(self, Night { ..old self, named: if result { floor } else { old @named } })
+
+  if not @can_name(floor) { return false }
+  @named = floor
+  true
+}
+
+// The night in which these floors are tested, and then this limit is named. Any step that the rules
+// refuse is left out, so that a saved night can't break them.
+pub fn replay(plan: Frozen<Plan>, floors: [Floor], named: Floor? = none) -> Night {
+  var night = Night(plan)
+  for floor in floors { _ = night.try_card(floor) }
+  if named is some(floor) { _ = night.name_limit(floor) }
+  night
+}

@@ -1,0 +1,55 @@
+const grand = Hotel { floors: 30, cards: 3, per_floor: 1, per_trip: 20, per_return: 10 }
+
+fn play(floors: [Floor], named: Floor? = none) -> Night {
+  replay(Frozen.of(Plan(grand)), floors, named: named)
+}
+
+test "a perfect night takes exactly the target" {
+  night = play([16, 22, 18, 19, 20, 21], named: 20)
+  expect night.trips.map(trip => trip.minutes) == [36, 26 + 32, 38, 21, 21, 21 + 31]
+  expect night.trips.map(trip => trip.card) == [1, 1, 2, 2, 2, 2]
+  expect night.spent == 226 and night.plan.target() == 226 and night.dawn() == 256
+  expect night.ending() == Ending.found(20)
+}
+
+test "a floor whose answer is known is refused, and costs nothing" {
+  night = play([16, 16, 3, 0, 22, 22, 30, 40])
+  expect night.trips.map(trip => trip.floor) == [16, 22]
+  expect night.spent == 94
+}
+
+test "a guess is always wrong" {
+  expect play([16, 22], named: 21).ending() == Ending.wrong(21, 16)
+  expect play([16, 22], named: 16).ending() == Ending.wrong(16, 21)
+  expect play([16, 22], named: 22).ending() is none
+}
+
+test "nothing can be tested or named once the cards are gone" {
+  night = play([30, 29, 28, 1], named: 5)
+  expect night.trips.size == 3 and night.ending() == Ending.stranded
+}
+
+test "climbing one floor at a time runs into the dawn" {
+  night = play(List.filled_by(30, index => Floor(index + 1)))
+  expect night.trips.size == 13 and night.spent == 273 and night.ending() == Ending.too_late
+}
+
+test "the stroke of dawn is too late, and a minute before it isn't" {
+  // With no charge but the trip, three tests would do, and this route takes four.
+  for (per_trip, ending) in [(29, Ending.found(3)), (30, Ending.too_late)] {
+    hotel = Hotel { floors: 4, cards: 3, per_floor: 0, per_trip, per_return: 0 }
+    night = replay(Frozen.of(Plan(hotel)), [1, 2, 3, 4], named: 3)
+    expect night.ending() == ending
+  }
+}
+
+test "the best floors win any hotel, in exactly the target" (hotel: Hotel) {
+  var night = Night(Frozen.of(Plan(hotel)))
+  while not night.position.is_solved() {
+    expect night.try_card(choices.best_floor(night.plan.value, night.position))
+  }
+
+  limit = night.position.lowest
+  expect night.name_limit(limit) and night.ending() == Ending.found(limit)
+  expect night.spent == night.plan.target()
+}
