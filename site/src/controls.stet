@@ -1,0 +1,76 @@
+// Where the player picks a floor, sees what it could cost, and rides there.
+import icons { Icon }
+import ./hotel { Floor }
+import ./position { Outcome }
+import ./session
+import ./words
+
+pub view Controls() {
+  <section class="controls" aria-label="Your next move">
+    if not session.position.is_solved() {
+      <FloorPicker/>
+      <Prospects/>
+    }
+    <div class="moves">
+      <button
+        class="primary"
+        disabled={not session.night.can_test(session.chosen)}
+        aria-busy={session.is_riding}
+        on.click={session.ride()}
+      >
+        "Test {words.floor_name(session.chosen)}"
+      </button>
+    </div>
+  </section>
+}
+
+view FloorPicker() {
+  <div class="picker">
+    <button class="icon" aria-label="One floor down" on.click={session.choose(session.chosen - 1)}>
+      <Icon name={icons.minus}/>
+    </button>
+    <input
+      type="range"
+      aria-label="Floor"
+      min={session.position.lowest}
+      max={session.position.highest}
+      disabled={session.is_riding}
+      value={Int(session.chosen)}
+      on.input={session.choose(value)}
+    />
+    <button class="icon" aria-label="One floor up" on.click={session.choose(session.chosen + 1)}>
+      <Icon name={icons.plus}/>
+    </button>
+  </div>
+}
+
+view Prospects() {
+  <div class="prospects">
+    if session.position.can_test(session.chosen) {
+      for outcome in Outcome.all { <Prospect floor={session.chosen} outcome={outcome}/> }
+    } else {
+      <p class="known">"Cards are known to survive there. Pick a higher floor to test."</p>
+    }
+  </div>
+}
+
+view Prospect(floor: Floor, outcome: Outcome) {
+  if not session.position.can_test(floor) { return }
+
+  next = session.position.after(floor, outcome)
+  minutes = session.position.minutes_for(session.hotel, floor, outcome)
+
+  <p class="prospect {outcome.name}">
+    <span>
+      if outcome == :died { "If it dies" } else { "If it survives" }
+    </span>
+    <strong>"+{minutes} min"</strong>
+    if next.is_stranded() {
+      <small class="peril">"No cards left, and no answer"</small>
+    } else if session.night.spent + minutes >= session.night.dawn() {
+      <small class="peril">"Dawn breaks first"</small>
+    } else {
+      <small>"The limit is {words.limits(next)}"</small>
+    }
+  </p>
+}

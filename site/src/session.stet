@@ -1,0 +1,68 @@
+// The night that's being played. Only the player's moves are saved, and the rules replay them.
+import json { Json }
+import storage
+import ./hotel { Floor, Hotel }
+import ./night { replay }
+import ./plan { Plan }
+
+const grand = Hotel { floors: 30, cards: 3, per_floor: 1, per_trip: 20, per_return: 10 }
+
+// The elevator's transition in tower.css has to fit in this.
+const ride_time = 900ms
+
+// A dead card is left in the door for a moment, before the porter carries it down.
+const mourning_time = 600ms
+
+data Moves { hotel: Hotel, floors: List<Floor> = [], named: Floor? = none }
+Moves is Json
+
+live moves = storage.slot("night", Moves { hotel: grand }, on.outside_change: settle())
+
+pub live hotel = @moves.value.hotel
+live plan = Frozen.of(Plan(@hotel))
+pub live night = replay(@plan, @moves.value.floors, named: @moves.value.named)
+pub live position = @night.position
+pub live is_over = @night.ending() is not none
+
+var wanted: Int? = none
+
+// Until the player picks a floor, it's halfway up those that can be tested without risk.
+pub live chosen: Floor = (@wanted else (@position.lowest + @position.reach() + 1) / 2).clamp(
+  @position.lowest, @position.highest,
+)
+
+// The floor that the elevator is on its way to, or waiting at.
+var destination: Floor? = none
+pub live elevator: Floor = @destination else @position.porter
+pub live is_riding = @destination is not none
+
+pub fn choose(floor: Int) {
+  if not @is_riding { @wanted = floor }
+}
+
+pub action ride() {
+  skip if running
+
+  floor = @chosen
+  if not @night.can_test(floor) { return }
+  @destination = floor
+  await sleep(ride_time)
+  @moves.set(Moves { ..@moves.value, floors: tested_floors() + [floor] })
+  @wanted = none
+  if @position.porter != floor { await sleep(mourning_time) }
+  @destination = none
+}
+
+pub fn start(next: Hotel) {
+  settle()
+  @moves.set(Moves { hotel: next })
+}
+
+fn tested_floors() -> List<Floor> { @night.trips.map(trip => trip.floor) }
+
+// A ride or a choice that was meant for one position mustn't carry over to another.
+fn settle() {
+  ride.stop()
+  @destination = none
+  @wanted = none
+}

@@ -1,0 +1,44 @@
+// The clock, and the cards that are left.
+import ./night { Night, card_in_hand }
+import ./words
+
+pub view Status(night: Night) {
+  <section class="status-board" aria-label="The night so far">
+    <p class="clock">{words.clock_time(night.dawn() - night.spent)}</p>
+    <Cards night={night}/>
+    <Timeline night={night}/>
+    <dl>
+      <div><dt>"Spent"</dt><dd>"{night.spent} min"</dd></div>
+      <div class="target"><dt>"Target"</dt><dd>"{night.plan.target()} min"</dd></div>
+      <div class="dawn"><dt>"Dawn"</dt><dd>"{night.dawn()} min"</dd></div>
+    </dl>
+  </section>
+}
+
+// The whole night as a bar that ends at dawn, with a piece for each trip.
+view Timeline(night: Night) {
+  fn share(minutes: Int) -> F64 { (100.0 * F64(minutes) / F64(night.dawn())).round_to(1) }
+
+  <div class="timeline" aria-hidden="true">
+    for i, trip in night.trips key i {
+      <span class="piece {trip.outcome.name}" style.width="{share(trip.minutes)}%">
+        "{trip.floor}"
+      </span>
+    }
+    <span class="overtime" style.left="{share(night.plan.target())}%"></span>
+  </div>
+}
+
+view Cards(night: Night) {
+  <div class="cards" role="img" aria-label="{night.position.cards.with_noun("card", "cards")} left">
+    for card in 1..=night.plan.hotel.cards {
+      is_dead = card < card_in_hand(night.plan.hotel, night.position)
+      <svg class="key-card" class.dead={is_dead} viewBox="0 0 30 44">
+        <rect class="plastic" x="1" y="1" width="28" height="42" rx="4"/>
+        <path class="print" d="M15 6l4 6h-8zM1 35h28v4H1z"/>
+        <text class="print" x="15" y="29">"{card}"</text>
+        if is_dead { <path class="crack" d="M22 1l-8 13 7 6-10 10 3 13"/> }
+      </svg>
+    }
+  </div>
+}

@@ -1,0 +1,38 @@
+// The sentences and figures that the page shows.
+import ./night { Trip }
+import ./position { Position }
+
+const minutes_a_day = 24 * 60
+const dawn_of_day = 6 * 60
+
+// Dawn is always at six, so a longer night starts earlier.
+pub fn clock_time(minutes_to_dawn: Int) -> Text {
+  minute = (dawn_of_day - minutes_to_dawn).floor_mod(minutes_a_day)
+  hour = (minute / 60 + 11) % 12 + 1
+  half = if minute < minutes_a_day / 2 { "am" } else { "pm" }
+  "{hour}:{(minute % 60).zero_pad(2)} {half}"
+}
+
+pub fn minutes(count: Int) -> Text { count.with_noun("minute", "minutes") }
+
+pub fn floor_name(floor: Int) -> Text {
+  if floor == 0 { "the lobby" } else { "floor {floor}" }
+}
+
+// The limits that are left, as in "16 to 21".
+pub fn limits(position: Position) -> Text {
+  if position.is_solved() { return "{position.lowest}" }
+  "{position.lowest} to {position.highest}"
+}
+
+pub fn trip_report(trip: Trip) -> Text {
+  match trip.outcome {
+    :survived => "Card {trip.card} survived on floor {trip.floor}."
+    :died => "Card {trip.card} died on floor {trip.floor}, so it's back to the desk."
+  }
+}
+
+pub fn knowledge(position: Position) -> Text {
+  if position.is_solved() { return "Only one limit is left. Name it!" }
+  "The limit is somewhere from {floor_name(position.lowest)} to floor {position.highest}."
+}
