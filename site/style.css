@@ -11,11 +11,23 @@
   --died: #ff8577;
   --dawn: #ffb3c7;
   --radius: 6px;
+  --font-size: 15px;
   --font-heading: Didot, "Bodoni 72", "Palatino Linotype", Palatino, "Liberation Serif", serif;
   background: var(--night);
 }
 
 body, main { background: var(--night) }
+
+main.dark {
+  --background: var(--night);
+  --card: var(--panel);
+  --popover: var(--panel);
+  --secondary: #252d57;
+  --muted: #1b2348;
+  --accent: #252d57;
+  --border: #2c345e;
+  --muted-foreground: #a9b0cf;
+}
 
 h1, h2, h3 { margin: 0; font-weight: normal }
 
@@ -36,7 +48,7 @@ h1, h2, h3 { margin: 0; font-weight: normal }
 }
 
 .masthead, .board, .desk, .tariff { position: relative }
-.board, .desk, .tariff { padding: 1.1rem 1.4rem; border: 1px solid var(--line); background: #0e1431ee }
+.board, .desk, .tariff { padding: 1.1rem 1.4rem; border: 1px solid var(--line); background: #0e1431 }
 
 .masthead { grid-area: masthead; display: grid; gap: 0.6rem; padding: 1rem 0 0.6rem }
 .masthead h1 { color: var(--brass); font-size: clamp(1.6rem, 3vw, 2.4rem); line-height: 1.1 }
@@ -71,7 +83,7 @@ h1, h2, h3 { margin: 0; font-weight: normal }
   .stage { grid-template: "masthead" "board" "tower" "desk" "tariff" 1fr / minmax(0, 1fr) }
   .masthead { gap: 0.3rem; padding: 0.8rem 1rem 0.3rem; font-size: 0.9rem }
   .board, .desk, .tariff { margin: 0; padding: 0.6rem 1rem; border-inline: 0; border-radius: 0 }
-  .desk { gap: 0.3rem }
+  .desk { position: sticky; bottom: 0; gap: 0.3rem; border-top: 1px solid var(--line) }
   .narration { font-size: 0.875rem }
 }
 

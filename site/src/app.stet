@@ -1,14 +1,18 @@
 import icons { Icon }
 import ./controls { Controls }
 import ./session
+import ./sky { Sky }
 import ./status { Status }
+import ./tower { Tower }
 import ./words
 
 view Page() {
   <main class="dark">
     <div class="stage">
+      <Sky progress={min(1.0, F64(session.night.spent) / F64(session.night.dawn()))}/>
       <Masthead/>
       <div class="board"><Status night={session.night}/></div>
+      <Tower/>
       <div class="desk">
         <Narration/>
         if not session.is_over { <Controls/> }
