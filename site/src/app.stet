@@ -1,10 +1,12 @@
 import icons { Icon }
+import widgets/dialog
 import ./controls { Controls }
 import ./session
 import ./sky { Sky }
 import ./status { Status }
 import ./tower { Tower }
 import ./words
+import ./verdict { Verdict }
 
 view Page() {
   <main class="dark">
@@ -14,11 +16,16 @@ view Page() {
       <div class="board"><Status night={session.night}/></div>
       <Tower/>
       <div class="desk">
-        <Narration/>
-        if not session.is_over { <Controls/> }
+        if session.night.ending() is some(ending) {
+          <Verdict night={session.night} ending={ending}/>
+        } else {
+          <Narration/>
+          <Controls/>
+        }
       </div>
       <Tariff/>
     </div>
+    <dialog.ConfirmDialog/>
   </main>
 }
 

@@ -7,21 +7,34 @@ import ./words
 
 pub view Controls() {
   <section class="controls" aria-label="Your next move">
-    if not session.position.is_solved() {
+    if session.position.is_solved() {
+      <div class="moves">
+        <button class="primary" autofocus on.click={session.name_limit()}>
+          "Name {words.floor_name(session.chosen)} as the limit"
+        </button>
+      </div>
+    } else {
       <FloorPicker/>
       <Prospects/>
+      <Moves/>
     }
-    <div class="moves">
-      <button
-        class="primary"
-        disabled={not session.night.can_test(session.chosen)}
-        aria-busy={session.is_riding}
-        on.click={session.ride()}
-      >
-        "Test {words.floor_name(session.chosen)}"
-      </button>
-    </div>
   </section>
+}
+
+view Moves() {
+  <div class="moves">
+    <button
+      class="primary"
+      disabled={not session.night.can_test(session.chosen)}
+      aria-busy={session.is_riding}
+      on.click={session.ride()}
+    >
+      "Test {words.floor_name(session.chosen)}"
+    </button>
+    <button disabled={session.is_riding} on.click={session.name_limit()}>
+      "Guess {session.chosen}"
+    </button>
+  </div>
 }
 
 view FloorPicker() {

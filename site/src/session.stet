@@ -1,6 +1,8 @@
 // The night that's being played. Only the player's moves are saved, and the rules replay them.
 import json { Json }
 import storage
+import widgets/dialog
+import ./words
 import ./hotel { Floor, Hotel }
 import ./night { replay }
 import ./plan { Plan }
@@ -51,6 +53,28 @@ pub action ride() {
   @wanted = none
   if @position.porter != floor { await sleep(mourning_time) }
   @destination = none
+}
+
+// Naming the limit ends the night, so the player is asked first if it would only be a guess.
+pub action name_limit() {
+  skip if running
+
+  (floor, asked_about) = (@chosen, copy @moves.value)
+  if not @night.can_name(floor) { return }
+  if not @position.is_solved() and (@is_riding or not await confirm_guess()) { return }
+
+  // Another tab may have played on while the question was open.
+  if @moves.value == asked_about { @moves.set(Moves { ..asked_about, named: floor }) }
+}
+
+fn confirm_guess() -> Bool {
+  await dialog.confirm(
+    "Name {words.floor_name(@chosen)} as the limit?",
+    detail: "It could be anything from {words.limits(@position)}, and this hotel never lets a guess be right.",
+    accept: "Guess anyway",
+    decline: "Keep testing",
+    is_destructive: true,
+  )
 }
 
 pub fn start(next: Hotel) {

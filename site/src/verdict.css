@@ -1,0 +1,10 @@
+.verdict { display: grid; gap: 0.7rem; outline: none; animation: rise 0.5s }
+header { display: flex; align-items: baseline; justify-content: space-between; gap: 1rem }
+h2 { font-size: 1.7rem }
+p { margin: 0 }
+.row > * { min-height: 2.7rem }
+
+.rating { color: #454a68; font-size: 1.4em; line-height: 1; white-space: nowrap }
+.earned { color: var(--brass) }
+
+@keyframes rise { from { opacity: 0; translate: 0 0.5rem } }

@@ -1,0 +1,54 @@
+// How the night ended.
+import ./night { Ending, Night }
+import ./rating { most_stars }
+import ./session
+import ./words
+
+pub view Verdict(night: Night, ending: Ending) {
+  <section class="verdict" id="verdict" tabindex="-1" autofocus aria-label="How the night ended">
+    <header>
+      <h2>{headline(night, ending)}</h2>
+      if ending is :found(_) {
+        <Stars count={rating.stars(night.spent, night.plan.target())}/>
+      }
+    </header>
+    <p>{explanation(night, ending)}</p>
+    <div class="row">
+      <button on.click={session.start(session.hotel)}>"Try again"</button>
+    </div>
+  </section>
+}
+
+pub view Stars(count: Int) {
+  <span class="rating" role="img" aria-label="{count} of {most_stars} stars">
+    for star in 1..=most_stars { <span class.earned={star <= count}>"★"</span> }
+  </span>
+}
+
+fn headline(night: Night, ending: Ending) -> Str {
+  match ending {
+    :found(_) if night.spent == night.plan.target() => "A perfect night"
+    :found(_) => "Solved before dawn"
+    :wrong(_, _) => "The hotel disagrees"
+    :stranded => "Out of cards"
+    :too_late => "Dawn got there first"
+  }
+}
+
+fn explanation(night: Night, ending: Ending) -> Text {
+  over = night.spent - night.plan.target()
+  left = words.limits(night.position)
+  match ending {
+    :found(limit) if over == 0 =>
+      "The limit is {words.floor_name(limit)}. Nobody could be sure of it in less time."
+    :found(limit) =>
+      "The limit is {words.floor_name(limit)}. You took {words.minutes(over)} more than the target."
+    :wrong(named, limit) =>
+      "You named {words.floor_name(named)}, but your tests allowed anything from {left}. "
+        + "So the hotel says it's {words.floor_name(limit)}."
+    :stranded => "Your last card is dead, and the limit could still be anything from {left}."
+    :too_late if night.position.is_solved() =>
+      "You tracked the limit down to {words.floor_name(night.position.lowest)}, but too late."
+    :too_late => "The guests are waking up, and the limit could still be anything from {left}."
+  }
+}

@@ -1,0 +1,74 @@
+import test_tabs { BrowserTab, css, open_tab }
+import ./helpers { perfect_route, ride_to }
+
+with test_tabs
+
+fn verdict(tab: BrowserTab) -> List<Text> { tab.texts(css(".verdict h2, .verdict > p")) }
+
+fn stars(tab: BrowserTab) -> Text? { tab.attribute(css(".verdict .rating"), "aria-label") }
+
+test "meeting the target earns three stars" {
+  tab = open_tab("/")
+  ride_to(tab, perfect_route)
+  expect tab.count(css(".verdict")) == 0
+  tab.click("Name floor 20 as the limit")
+  expect verdict(tab)
+    == ["A perfect night", "The limit is floor 20. Nobody could be sure of it in less time."]
+  expect stars(tab) == "3 of 3 stars" and tab.count(css(".earned")) == 3
+  expect tab.is_focused(css(".verdict"))
+
+  tab.reload()
+  expect verdict(tab)[0] == "A perfect night"
+  tab.click("Try again")
+  expect tab.count(css(".verdict")) == 0 and tab.is_enabled("Test floor 15")
+}
+
+test "a slower night says how much slower" {
+  tab = open_tab("/")
+  ride_to(tab, [15, 21, 24, 26, 27, 28, 29, 30])
+  tab.click("Name floor 29 as the limit")
+  expect verdict(tab)
+    == ["Solved before dawn", "The limit is floor 29. You took 4 minutes more than the target."]
+  expect stars(tab) == "2 of 3 stars"
+}
+
+test "a guess can be taken back, and if it isn't, the hotel refutes it" {
+  tab = open_tab("/")
+  ride_to(tab, [16, 22])
+  tab.click("Guess 19")
+  tab.click("Keep testing")
+  expect tab.count(css(".verdict")) == 0
+
+  tab.click("Guess 19")
+  tab.click("Guess anyway")
+  expect verdict(tab) == [
+    "The hotel disagrees",
+    "You named floor 19, but your tests allowed anything from 16 to 21. So the hotel says it's floor 21.",
+  ]
+  expect tab.count(css(".verdict .rating")) == 0
+}
+
+test "a guess is dropped if another tab moves on while it's being confirmed" {
+  (first, second) = (open_tab("/"), open_tab("/"))
+  first.click("Guess 15")
+  ride_to(second, [10])
+  first.click("Guess anyway")
+  expect first.count(css(".verdict")) == 0
+}
+
+test "losing every card ends the night" {
+  tab = open_tab("/")
+  ride_to(tab, [30, 29, 5])
+  expect verdict(tab) == [
+    "Out of cards",
+    "Your last card is dead, and the limit could still be anything from 0 to 4.",
+  ]
+  expect tab.count(css(".controls")) == 0 and tab.count(css(".pointer")) == 0
+}
+
+test "dawn ends the night" {
+  tab = open_tab("/")
+  ride_to(tab, [30, 29, 1, 2, 3, 4])
+  expect verdict(tab)[0] == "Dawn got there first" and verdict(tab)[1].ends_with("from 4 to 28.")
+  expect tab.texts(css(".clock")) == ["6:06 am"]
+}
