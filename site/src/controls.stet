@@ -1,7 +1,6 @@
 // Where the player picks a floor, sees what it could cost, and rides there.
 import icons { Icon }
-import ./hotel { Floor }
-import ./position { Outcome }
+import ./night { Trip }
 import ./session
 import ./words
 
@@ -58,32 +57,28 @@ view FloorPicker() {
 }
 
 view Prospects() {
+  trips = session.night.prospects(session.chosen)
+
   <div class="prospects">
-    if session.position.can_test(session.chosen) {
-      for outcome in Outcome.all { <Prospect floor={session.chosen} outcome={outcome}/> }
-    } else {
+    for trip in trips key trip.outcome.name { <Prospect trip={trip}/> }
+    if trips.is_empty() {
       <p class="known">"Cards are known to survive there. Pick a higher floor to test."</p>
     }
   </div>
 }
 
-view Prospect(floor: Floor, outcome: Outcome) {
-  if not session.position.can_test(floor) { return }
-
-  next = session.position.after(floor, outcome)
-  minutes = session.position.minutes_for(session.hotel, floor, outcome)
-
-  <p class="prospect {outcome.name}">
+view Prospect(trip: Trip) {
+  <p class="prospect {trip.outcome.name}">
     <span>
-      if outcome == :died { "If it dies" } else { "If it survives" }
+      if trip.outcome == :died { "If it dies" } else { "If it survives" }
     </span>
-    <strong>"+{minutes} min"</strong>
-    if next.is_stranded() {
+    <strong>"+{trip.minutes} min"</strong>
+    if trip.to().is_stranded() {
       <small class="peril">"No cards left, and no answer"</small>
-    } else if session.night.spent + minutes >= session.night.dawn() {
+    } else if session.night.spent + trip.minutes >= session.night.dawn() {
       <small class="peril">"Dawn breaks first"</small>
     } else {
-      <small>"The limit is {words.limits(next)}"</small>
+      <small>"The limit is {words.limits(trip.to())}"</small>
     }
   </p>
 }

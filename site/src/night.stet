@@ -12,6 +12,15 @@ pub const grace = 30
 pub data Trip { from: Position, floor: Floor, card: Int, outcome: Outcome, minutes: Int }
   where from.can_test(floor)
 
+pub fn Trip.new(hotel: Hotel, from: Position, floor: Floor, outcome: Outcome) -> Trip {
+  proved require from.can_test(floor)
+
+  minutes = from.minutes_for(hotel, floor, outcome)
+  Trip { from, floor, card: card_in_hand(hotel, from), outcome, minutes }
+}
+
+pub fn Trip.to(self) -> Position { @from.after(@floor, @outcome) }
+
 pub fn Trip.agrees_with(self, limit: Int) -> Bool { (@outcome == :survived) == (@floor <= limit) }
 
 pub type Ending = found(limit: Floor) | wrong(named: Floor, limit: Floor) | stranded | too_late
@@ -81,6 +90,12 @@ pub fn Night.can_test(self, floor: Int) -> Bool { @ending() is none and @positio
 
 pub fn Night.can_name(self, floor: Int) -> Bool { @ending() is none and @position.allows(floor) }
 
+// The two ways that testing a floor could go. There are none if it can't be tested.
+pub fn Night.prospects(self, floor: Floor) -> List<Trip> {
+  if not @can_test(floor) { return [] }
+  Outcome.all.map(outcome => Trip(@plan.hotel, @position, floor, outcome))
+}
+
 // Rides to a floor and tries a card there. Returns false if that isn't allowed now.
 pub fn Night.try_card(edit self, floor: Floor) -> Bool {
   spec hotel = old @plan.hotel
@@ -114,11 +129,10 @@ pub fn Night.try_card(edit self, floor: Floor) -> Bool {
   if not @can_test(floor) { return false }
   proof choices.no_floor_is_quicker(hotel, from, min(floor, from.reach()), from.reach())
   outcome = choices.answer(@plan.value, @position, floor)
-  minutes = @position.minutes_for(@plan.hotel, floor, outcome)
-  card = card_in_hand(@plan.hotel, @position)
-  @trips.push(Trip { from: @position, floor, card, outcome, minutes })
+  made = Trip(@plan.hotel, @position, floor, outcome)
   @position = @position.after(floor, outcome)
-  @spent += minutes
+  @spent += made.minutes
+  @trips.push(made)
   true
 }
 

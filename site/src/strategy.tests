@@ -1,0 +1,30 @@
+import ./hotel { Hotel }
+import ./night { replay }
+import ./plan { Plan }
+
+const grand = Hotel { floors: 30, cards: 3, per_floor: 1, per_trip: 20, per_return: 10 }
+
+fn floors_for(night: Night, limit: Floor) -> List<Floor> {
+  route(night, limit).map(trip => trip.floor)
+}
+
+test "the route follows the answers that its limit gives" {
+  night = replay(Frozen.of(Plan(grand)), [])
+  expect floors_for(night, 20) == [16, 22, 18, 19, 20, 21]
+  expect floors_for(night, 16) == [16, 22, 18, 17]
+}
+
+test "of two equally good floors, the strategy takes the player's" {
+  hotel = Hotel { floors: 6, cards: 3, per_floor: 0, per_trip: 10, per_return: 0 }
+  plan = Frozen.of(Plan(hotel))
+  expect floors_for(replay(plan, []), 0)[0] == 3
+  expect floors_for(replay(plan, [4]), 0)[0] == 4
+  expect floors_for(replay(plan, [5]), 0)[0] == 3
+}
+
+test "the slowest route takes exactly the target" (hotel: Hotel) {
+  night = replay(Frozen.of(Plan(hotel)), [])
+  times =
+    List.filled_by(hotel.floors + 1, limit => route(night, Floor(limit)).sum(trip => trip.minutes))
+  expect times.max() == night.plan.target()
+}
