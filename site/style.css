@@ -29,7 +29,7 @@ main.dark {
   --muted-foreground: #a9b0cf;
 }
 
-h1, h2, h3 { margin: 0; font-weight: normal }
+h1, h2, h3 { margin: 0; font-family: var(--font-heading); font-weight: normal }
 
 /* The tower is on the left, and the porter's panel is centered beside it. */
 .stage {

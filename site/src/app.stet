@@ -1,6 +1,7 @@
 import icons { Icon }
 import widgets/dialog
 import ./controls { Controls }
+import ./review { Review }
 import ./session
 import ./sky { Sky }
 import ./status { Status }
@@ -25,6 +26,9 @@ view Page() {
       </div>
       <Tariff/>
     </div>
+    if session.is_over {
+      <Review night={session.night} key={session.night.spent}/>
+    }
     <dialog.ConfirmDialog/>
   </main>
 }

@@ -12,7 +12,7 @@
 .moon {
   fill: #f6ecd0;
   opacity: calc(4 - var(--progress) * 4);
-  translate: calc(var(--progress) * -110px) calc(var(--progress) * 300px);
+  translate: calc(var(--progress) * -30px) calc(var(--progress) * 300px);
 }
 
 .sun {

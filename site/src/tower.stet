@@ -3,6 +3,7 @@
 import ./hotel { Floor }
 import ./position { Position }
 import ./session
+import ./words
 
 // These are in the drawing's own units, which run down from the top.
 const lobby_top = 756
@@ -54,9 +55,7 @@ pub view Tower() {
     for i, trip in session.night.trips key i {
       <g class="tag {trip.outcome.name}" transform="translate(406 {middle_of(trip.floor)})">
         <path d="M0 0l7-8h75v16h-75z"/>
-        <text x="12">
-          if trip.outcome == :died { "✕ died" } else { "✓ survived" }
-        </text>
+        <text x="12">"{words.mark(trip.outcome)} {trip.outcome.name}"</text>
       </g>
     }
     if session.night.can_test(session.chosen) and not session.is_riding { <Pointer/> }

@@ -14,6 +14,7 @@ pub view Verdict(night: Night, ending: Ending) {
     </header>
     <p>{explanation(night, ending)}</p>
     <div class="row">
+      <button class="primary" on.click={show_review()}>"Compare with the best strategy"</button>
       <button on.click={session.start(session.hotel)}>"Try again"</button>
     </div>
   </section>
@@ -23,6 +24,11 @@ pub view Stars(count: Int) {
   <span class="rating" role="img" aria-label="{count} of {most_stars} stars">
     for star in 1..=most_stars { <span class.earned={star <= count}>"★"</span> }
   </span>
+}
+
+fn show_review() {
+  Window.scroll_to("review")
+  Window.focus("review")
 }
 
 fn headline(night: Night, ending: Ending) -> Str {

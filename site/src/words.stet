@@ -1,6 +1,6 @@
 // The sentences and figures that the page shows.
 import ./night { Trip }
-import ./position { Position }
+import ./position { Outcome, Position }
 
 const minutes_a_day = 24 * 60
 const dawn_of_day = 6 * 60
@@ -23,6 +23,10 @@ pub fn floor_name(floor: Int) -> Text {
 pub fn limits(position: Position) -> Text {
   if position.is_solved() { return "{position.lowest}" }
   "{position.lowest} to {position.highest}"
+}
+
+pub fn mark(outcome: Outcome) -> Str {
+  if outcome == :died { "✕" } else { "✓" }
 }
 
 pub fn trip_report(trip: Trip) -> Text {

@@ -1,0 +1,33 @@
+.review {
+  display: grid;
+  grid-template-columns: minmax(0, 8fr) minmax(0, 5fr);
+  align-items: start;
+  gap: 3rem;
+  max-width: 84rem;
+  margin: auto;
+  padding: 2rem 1.5rem 4rem;
+  outline: none;
+}
+
+article { display: grid; grid-template-columns: minmax(0, 1fr); gap: 0.6rem }
+h2 { color: var(--brass); font-size: 1.8rem }
+p, li { margin: 0 }
+
+.legend, .steps { display: flex; flex-wrap: wrap; margin: 0; padding: 0; list-style: none }
+.legend { gap: 0.2rem 1.3rem; font-size: 0.875rem }
+.legend li { display: flex; align-items: center; gap: 0.4rem }
+.legend li::before { content: ""; width: 1.3rem; height: 2px; background: var(--tone) }
+.legend .yours::before { height: 9px; border-radius: 5px }
+.survived { --tone: var(--survived) }
+.died { --tone: var(--died) }
+.yours { --tone: var(--brass) }
+
+.tracer { display: flex; flex-wrap: wrap; align-items: center; gap: 0.7rem }
+.tracer select { width: auto }
+.steps { gap: 0.3rem }
+.steps li { padding: 0.15rem 0.55rem; border-radius: 1rem; font-weight: 600 }
+.steps [class] { background: color-mix(in srgb, var(--tone) 16%, transparent); color: var(--tone) }
+
+@media (max-width: 1000px) {
+  .review { grid-template-columns: minmax(0, 1fr); padding-inline: 0.8rem }
+}

@@ -1,0 +1,74 @@
+import test_tabs { BrowserTab, css, open_tab }
+import ./helpers { perfect_route, ride_to }
+
+with test_tabs
+
+// A night that takes 244 minutes, to find that the limit is 12.
+fn slow_night() -> BrowserTab {
+  tab = open_tab("/")
+  tab.resize(1280, 800)
+  ride_to(tab, [10, 20, 14, 11, 12, 13])
+  expect tab.count(css(".tree")) == 0
+  tab.click("Name floor 12 as the limit")
+  tab
+}
+
+// Where a minute and a floor are drawn, when 256 minutes take 580 units.
+fn spot(minute: Int, floor: Int) -> Text {
+  "translate({22 + minute * 580 / 256} {670 - floor * 21})"
+}
+
+test "the tree has a leaf for every limit, with its time" {
+  tab = slow_night()
+  expect tab.texts(css(".leaf .limit")) == List.filled_by(31, limit => "limit {limit}")
+
+  // These came from a separate search, which shares no code with the page.
+  totals = [
+    136, 158, 180, 202, 224, 209, 176, 198, 220, 201, 208, 187, 178, 200, 222, 197, 224, 197, 182,
+    204, 226, 195, 196, 218, 184, 226, 190, 166, 188, 210, 170,
+  ]
+  expect tab.texts(css(".leaf .total")) == totals.map(minutes => "{minutes} min")
+  expect tab.texts(css(".axis .target, .axis .dawn")) == ["target 226", "dawn 256"]
+}
+
+test "tests are drawn at their time and floor, and joined to the one before" {
+  tab = slow_night()
+  expect tab.attribute(css(".fork[data-floor='16']"), "transform") == spot(36, 16)
+  expect tab.attribute(css(".fork[data-floor='18']"), "transform") == spot(132, 18)
+
+  // Floor 18 follows a death on floor 22, at minute 62.
+  expect tab.attribute(css(".branch.died[data-floor='18']"), "d") == "M162 208V292H321"
+  expect tab.attribute(css(".leaf[data-limit='20'] .branch.died"), "d") == "M463 229V250H534"
+  expect tab.attribute(css(".axis .target path"), "d") == "M534 8V684"
+}
+
+test "the player's route is drawn on the same scales" {
+  tab = slow_night()
+  expect tab.texts(css(".stop")) == ["10", "20", "14", "11", "12", "13"]
+  expect tab.attribute(css(".stop[data-floor='14']"), "transform") == spot(124, 14)
+  expect (tab.attribute(css(".your-line"), "d") else "").ends_with("V418H574")
+}
+
+test "a perfect night lies along the tree" {
+  tab = open_tab("/")
+  ride_to(tab, perfect_route)
+  tab.click("Name floor 20 as the limit")
+  expect tab.attribute(css(".your-line"), "d") == tab.attribute(css(".trace"), "d")
+}
+
+test "any limit's route can be traced" {
+  tab = slow_night()
+  expect tab.texts(css(".leaf.traced .limit")) == ["limit 12"]
+  tab.type("Limit to trace", "If the limit is 16")
+  expect tab.texts(css(".steps li")) == ["16 ✓", "22 ✕", "18 ✕", "17 ✕", "224 min"]
+  expect tab.texts(css(".fork.traced")) == ["16", "17", "18", "22"]
+  tab.hover(css(".leaf[data-limit='20']"))
+  expect tab.texts(css(".steps li")).last() == "226 min"
+}
+
+test "a night that ends before any trip still has a tree" {
+  tab = open_tab("/")
+  tab.click("Guess 15")
+  tab.click("Guess anyway")
+  expect tab.count(css(".fork")) == 30 and tab.count(css(".stop")) == 0
+}
