@@ -18,6 +18,7 @@
 
 body, main { background: var(--night) }
 
+/* It is always night here, whatever the device prefers. */
 main.dark {
   --background: var(--night);
   --card: var(--panel);
@@ -78,6 +79,11 @@ h1, h2, h3 { margin: 0; font-family: var(--font-heading); font-weight: normal }
 
 .tariff li { margin: 0 }
 .tariff strong { display: block; color: var(--foreground); font-size: 1rem }
+
+.trip-log :is(tr, th) { --row-background: var(--night) }
+.trip-log th { background: var(--night) }
+.trip-log tr:has([aria-current]) { --row-background: var(--secondary) }
+.trip-log :is(th, td):first-child { text-align: start }
 
 @media (max-width: 760px) {
   .stage { grid-template: "masthead" "board" "tower" "desk" "tariff" 1fr / minmax(0, 1fr) }

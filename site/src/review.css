@@ -28,6 +28,11 @@ p, li { margin: 0 }
 .steps li { padding: 0.15rem 0.55rem; border-radius: 1rem; font-weight: 600 }
 .steps [class] { background: color-mix(in srgb, var(--tone) 16%, transparent); color: var(--tone) }
 
+.lesson { display: grid; gap: 0.6rem; margin-top: 0.6rem; padding: 1.1rem; border-radius: 10px; background: var(--panel) }
+h3 { font-size: 1.35rem }
+.caption { color: var(--muted-foreground); font-size: 0.85rem }
+.caption span { color: var(--tone) }
+
 @media (max-width: 1000px) {
   .review { grid-template-columns: minmax(0, 1fr); padding-inline: 0.8rem }
 }

@@ -2,6 +2,9 @@
 import extra/zoomable { Zoomable }
 import ./hotel { Floor }
 import ./night { Night }
+import ./hindsight { Lesson }
+import ./options_chart { OptionsChart }
+import ./trip_log { TripLog }
 import ./paths { Path }
 import ./tree { Tree }
 import ./words
@@ -18,6 +21,7 @@ task follow_window {
 pub view Review(night: Night) {
   <section class="review" id="review" tabindex="-1" aria-label="Your route and the best strategy">
     <Strategy night={night}/>
+    <YourNight night={night}/>
   </section>
 }
 
@@ -64,4 +68,33 @@ view Steps(path: Path) {
     }
     <li>"{path.minutes} min"</li>
   </ol>
+}
+
+view YourNight(night: Night) {
+  live lessons = hindsight.lessons(night)
+  var shown = hindsight.costliest(hindsight.lessons(night))
+
+  <article>
+    <h2>"Your night"</h2>
+    if @lessons.get(@shown - 1) is some(lesson) {
+      <p class="muted">"Pick a trip to see how its floor compares with the others."</p>
+      <TripLog lessons={@lessons} shown={edit @shown}/>
+      <LessonCard night={night} lesson={lesson}/>
+    } else {
+      <p class="muted">"You never left the desk, so there's no route to compare."</p>
+    }
+  </article>
+}
+
+view LessonCard(night: Night, lesson: Lesson) {
+  <div class="lesson">
+    <h3>"Trip {lesson.number}: why floor {lesson.best_floor}?"</h3>
+    <p class="moral" role="status">{words.moral(lesson)}</p>
+    <OptionsChart lesson={lesson} target={night.plan.target()} dawn={night.dawn()}/>
+    <p class="caption">
+      "The dots show when the night would end, with perfect play afterward, if the card "
+      <span class="survived">"survives"</span>" or "<span class="died">"dies"</span>
+      " on that floor. The hotel always picks the later one."
+    </p>
+  </div>
 }

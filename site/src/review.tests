@@ -71,4 +71,44 @@ test "a night that ends before any trip still has a tree" {
   tab.click("Guess 15")
   tab.click("Guess anyway")
   expect tab.count(css(".fork")) == 30 and tab.count(css(".stop")) == 0
+  expect tab.is_visible("You never left the desk, so there's no route to compare.")
+}
+
+fn column(tab: BrowserTab, field: Str) -> List<Text> {
+  tab.texts(css(".trip-log [data-field='{field}']"))
+}
+
+test "the log says what each trip took, and what it lost" {
+  tab = slow_night()
+  expect column(tab, "tested") == ["10 ✓", "20 ✕", "14 ✕", "11 ✓", "12 ✓", "13 ✕"]
+  expect column(tab, "minutes") == ["30 min", "60 min", "58 min", "31 min", "21 min", "44 min"]
+  expect column(tab, "best") == ["16", "19", "14", "11", "12", "13"]
+  expect column(tab, "lost") == ["16 min", "2 min", "–", "–", "–", "–"]
+  expect tab.texts(css(".lesson h3")) == ["Trip 1: why floor 16?"]
+  expect tab.has_text(css(".moral"), "Floor 10 lost you 16 minutes. The hotel spared the card")
+  tab.click("Trip 2")
+  expect tab.has_text(css(".moral"), "Floor 20 lost you 2 minutes. The hotel killed the card")
+  expect tab.attribute(css(".options .you"), "transform") == "translate(238 0)"
+  expect tab.attribute(css(".options .best"), "transform") == "translate(220 0)"
+}
+
+test "the chart shows both endings of every floor that a trip could have tested" {
+  tab = slow_night()
+  tab.click("Trip 3")
+  expect tab.has_text(css(".moral"), "You chose well.")
+  expect tab.texts(css(".option .floor")) == ["11", "12", "13", "14", "15", "16", "17", "18", "19"]
+
+  // The chart runs from minute 364 at 34 down to minute 129 at 194. Floor 14 ends at 238 or 244.
+  expect tab.attribute(css(".option[data-floor='14'] .survived"), "cy") == "119"
+  expect tab.attribute(css(".option[data-floor='14'] .died"), "cy") == "115"
+  expect tab.attribute(css(".options .target path"), "d") == "M66 127H440"
+  expect tab.count(css(".survived.picked")) == 3 and tab.count(css(".died.picked")) == 6
+}
+
+test "a night without cards opens at the trip that lost the last one" {
+  tab = open_tab("/")
+  ride_to(tab, [30, 29, 5])
+  expect column(tab, "lost").last() == "the night"
+  expect tab.texts(css(".lesson h3")) == ["Trip 3: why floor 1?"]
+  expect tab.count(css(".option .stranded")) == 27
 }

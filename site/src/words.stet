@@ -1,4 +1,5 @@
 // The sentences and figures that the page shows.
+import ./hindsight { Lesson }
 import ./night { Trip }
 import ./position { Outcome, Position }
 
@@ -39,4 +40,14 @@ pub fn trip_report(trip: Trip) -> Text {
 pub fn knowledge(position: Position) -> Text {
   if position.is_solved() { return "Only one limit is left. Name it!" }
   "The limit is somewhere from {floor_name(position.lowest)} to floor {position.highest}."
+}
+
+pub fn moral(lesson: Lesson) -> Text {
+  floor = lesson.trip.floor
+  match lesson.minutes_lost {
+    none => "Floor {floor} skipped ahead with your last card, so the hotel only had to kill it."
+    some(0) => "You chose well. No floor would have been quicker than {floor}."
+    some(lost) if lesson.trip.outcome == :died => "Floor {floor} lost you {minutes(lost)}. The hotel killed the card, and left too much to do below."
+    some(lost) => "Floor {floor} lost you {minutes(lost)}. The hotel spared the card, and left too much to do above."
+  }
 }
