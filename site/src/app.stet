@@ -1,5 +1,7 @@
 import icons { Icon }
 import widgets/dialog
+import ./directory { Directory }
+import ./hotel { Hotel }
 import ./controls { Controls }
 import ./review { Review }
 import ./session
@@ -10,10 +12,17 @@ import ./words
 import ./verdict { Verdict }
 
 view Page() {
+  var is_browsing = false
+
+  fn check_in(hotel: Hotel) {
+    @is_browsing = false
+    session.start(hotel)
+  }
+
   <main class="dark">
     <div class="stage">
       <Sky progress={min(1.0, F64(session.night.spent) / F64(session.night.dawn()))}/>
-      <Masthead/>
+      <Masthead on.browse={@is_browsing = true}/>
       <div class="board"><Status night={session.night}/></div>
       <Tower/>
       <div class="desk">
@@ -29,11 +38,14 @@ view Page() {
     if session.is_over {
       <Review night={session.night} key={session.night.spent}/>
     }
+    if @is_browsing {
+      <Directory current={session.hotel} on.pick={check_in(value)} on.close={@is_browsing = false}/>
+    }
     <dialog.ConfirmDialog/>
   </main>
 }
 
-view Masthead() {
+view Masthead(on.browse) {
   <header class="masthead">
     <h1>"The Thirtieth Floor Problem"</h1>
     <p>
@@ -42,6 +54,9 @@ view Masthead() {
       <strong>"Find the highest floor where they survive, before dawn."</strong>
     </p>
     <div class="toolbar">
+      <button class="ghost small" on.click={on.browse()}>
+        <Icon name={icons.building_2}/>"Hotels"
+      </button>
       <button class="ghost small" on.click={session.start(session.hotel)}>
         <Icon name={icons.rotate_ccw}/>"Start over"
       </button>

@@ -2,17 +2,20 @@
 // target time are both worked out from here, so they can't be charged differently.
 import json { Json }
 
+pub const fewest_floors = 4
 pub const most_floors = 40
 pub const most_cards = 4
+pub const slowest_pace = 3
+pub const most_charge = 60
 
 // Floor 0 is the lobby, where the desk is. A limit of 0 means that cards die on every floor.
 pub type Floor = Int where 0 <= it <= most_floors
 pub type Cards = Int where 0 <= it <= most_cards
 
-pub type Height = Int where 4 <= it <= most_floors
+pub type Height = Int where fewest_floors <= it <= most_floors
 pub type Spares = Int where 1 <= it <= most_cards
-pub type Pace = Int where 0 <= it <= 3
-pub type Charge = Int where 0 <= it <= 60
+pub type Pace = Int where 0 <= it <= slowest_pace
+pub type Charge = Int where 0 <= it <= most_charge
 
 pub data Hotel {
   floors: Height,

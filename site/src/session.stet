@@ -3,11 +3,11 @@ import json { Json }
 import storage
 import widgets/dialog
 import ./words
+import ./catalog { Venue }
+import ./records
 import ./hotel { Floor, Hotel }
 import ./night { replay }
 import ./plan { Plan }
-
-const grand = Hotel { floors: 30, cards: 3, per_floor: 1, per_trip: 20, per_return: 10 }
 
 // The elevator's transition in tower.css has to fit in this.
 const ride_time = 900ms
@@ -18,7 +18,8 @@ const mourning_time = 600ms
 data Moves { hotel: Hotel, floors: List<Floor> = [], named: Floor? = none }
 Moves is Json
 
-live moves = storage.slot("night", Moves { hotel: grand }, on.outside_change: settle())
+live moves =
+  storage.slot("night", Moves { hotel: Venue.grand.hotel() }, on.outside_change: settle())
 
 pub live hotel = @moves.value.hotel
 live plan = Frozen.of(Plan(@hotel))
@@ -64,7 +65,9 @@ pub action name_limit() {
   if not @position.is_solved() and (@is_riding or not await confirm_guess()) { return }
 
   // Another tab may have played on while the question was open.
-  if @moves.value == asked_about { @moves.set(Moves { ..asked_about, named: floor }) }
+  if @moves.value != asked_about { return }
+  @moves.set(Moves { ..asked_about, named: floor })
+  records.note(@night)
 }
 
 fn confirm_guess() -> Bool {

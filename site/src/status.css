@@ -5,6 +5,9 @@
   gap: 0.6rem;
 }
 
+.when { display: flex; flex-wrap: wrap; align-items: baseline; gap: 0 0.8rem }
+.venue-name { margin: 0; color: var(--muted-foreground) }
+
 .clock {
   margin: 0;
   font: 2.5rem/1 var(--font-heading);

@@ -1,10 +1,14 @@
 // The clock, and the cards that are left.
+import ./catalog
 import ./night { Night, card_in_hand }
 import ./words
 
 pub view Status(night: Night) {
   <section class="status-board" aria-label="The night so far">
-    <p class="clock">{words.clock_time(night.dawn() - night.spent)}</p>
+    <div class="when">
+      <p class="clock">{words.clock_time(night.dawn() - night.spent)}</p>
+      <p class="venue-name">{catalog.title_of(night.plan.hotel)}</p>
+    </div>
     <Cards night={night}/>
     <Timeline night={night}/>
     <dl>

@@ -4,7 +4,4 @@ h2 { font-size: 1.7rem }
 p { margin: 0 }
 .row > * { min-height: 2.7rem }
 
-.rating { color: #454a68; font-size: 1.4em; line-height: 1; white-space: nowrap }
-.earned { color: var(--brass) }
-
 @keyframes rise { from { opacity: 0; translate: 0 0.5rem } }

@@ -1,6 +1,7 @@
 // How the night ended.
 import ./night { Ending, Night }
-import ./rating { most_stars }
+import ./rating
+import ./stars { Stars }
 import ./session
 import ./words
 
@@ -18,12 +19,6 @@ pub view Verdict(night: Night, ending: Ending) {
       <button on.click={session.start(session.hotel)}>"Try again"</button>
     </div>
   </section>
-}
-
-pub view Stars(count: Int) {
-  <span class="rating" role="img" aria-label="{count} of {most_stars} stars">
-    for star in 1..=most_stars { <span class.earned={star <= count}>"★"</span> }
-  </span>
 }
 
 fn show_review() {

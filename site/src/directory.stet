@@ -1,0 +1,95 @@
+// The dialog in which the player picks a hotel, or designs one.
+import icons { Icon }
+import widgets/dialog
+import ./catalog { Venue }
+import ./hotel { Charge, Height, Hotel, Pace, Spares }
+import ./plan { Plan }
+import ./records
+import ./stars { Stars }
+import ./words
+
+pub view Directory(current: Hotel, on.pick: Hotel, on.close) {
+  <dialog.Dialog class="directory" aria-label="Hotels" on.close={on.close()}>
+    <header>
+      <h2>"Where are you working tonight?"</h2>
+      <button class="ghost icon" aria-label="Close" on.click={on.close()}>
+        <Icon name={icons.x}/>
+      </button>
+    </header>
+    <div class="venues">
+      for venue in Venue.all {
+        <button
+          class="plain venue"
+          aria-label={venue.title}
+          aria-current={if venue.hotel() == current { "true" }}
+          on.click={on.pick(venue.hotel())}
+        >
+          <strong>{venue.title}</strong>
+          <Stars count={records.stars_at(venue)}/>
+          <span class="blurb">{catalog.blurb(venue)}</span>
+          <small>"{venue.floors} floors · {venue.cards} cards"</small>
+        </button>
+      }
+    </div>
+    <Designer first={current} on.pick={on.pick(value)}/>
+  </dialog.Dialog>
+}
+
+view Designer(first: Hotel, on.pick: Hotel) {
+  var design = first
+
+  <form class="designer" on.submit={on.pick(@design)}>
+    <h3>"Or design your own"</h3>
+    <Dial
+      label="Floors"
+      least={hotel.fewest_floors}
+      most={hotel.most_floors}
+      amount={@design.floors}
+      on.set={@design.floors = Height(value)}
+    />
+    <Dial
+      label="Cards"
+      least={1}
+      most={hotel.most_cards}
+      amount={@design.cards}
+      on.set={@design.cards = Spares(value)}
+    />
+    <Dial
+      label="Minutes a trip"
+      most={hotel.most_charge}
+      amount={@design.per_trip}
+      on.set={@design.per_trip = Charge(value)}
+    />
+    <Dial
+      label="Minutes a floor"
+      most={hotel.slowest_pace}
+      amount={@design.per_floor}
+      on.set={@design.per_floor = Pace(value)}
+    />
+    <Dial
+      label="Minutes at the desk"
+      most={hotel.most_charge}
+      amount={@design.per_return}
+      on.set={@design.per_return = Charge(value)}
+    />
+    <footer>
+      <p>"The target would be {words.minutes(Plan(@design).target())}."</p>
+      <button class="primary">"Start this night"</button>
+    </footer>
+  </form>
+}
+
+view Dial(label: Str, least: Int = 0, most: Int, amount: Int, on.set: Int) {
+  <div class="dial">
+    <span aria-hidden="true">{label}</span>
+    <strong aria-hidden="true">"{amount}"</strong>
+    <input
+      type="range"
+      aria-label={label}
+      min={least}
+      max={most}
+      value={amount}
+      on.input={on.set(value)}
+    />
+  </div>
+}

@@ -1,0 +1,73 @@
+import test_tabs { BrowserTab, css, open_tab }
+import ./helpers { figures, perfect_route, ride_to }
+
+with test_tabs
+
+fn stars_shown(tab: BrowserTab, title: Str) -> Text? {
+  tab.click("Hotels")
+  label = tab.attribute(css(".venue[aria-label='{title}'] .rating"), "aria-label")
+  tab.click("Close")
+  label
+}
+
+test "each hotel has its own target" {
+  tab = open_tab("/")
+  targets = [
+    ("The Annex", 128),
+    ("The Antique", 390),
+    ("The Ministry", 330),
+    ("The Interview", 240),
+    ("The Spire", 312),
+    ("The Grand", 226),
+  ]
+
+  for (title, target) in targets {
+    tab.click("Hotels")
+    tab.click(title)
+    expect figures(tab) == ["0 min", "{target} min", "{target + 30} min"]
+    expect tab.texts(css(".venue-name")) == [title]
+  }
+}
+
+test "a hotel of your own charges what it was designed to" {
+  tab = open_tab("/")
+  tab.click("Hotels")
+  tab.type("Floors", "10")
+  tab.type("Cards", "1")
+  tab.type("Minutes a trip", "5")
+  tab.type("Minutes a floor", "2")
+  tab.type("Minutes at the desk", "7")
+  expect tab.is_visible("The target would be 97 minutes.")
+  tab.click("Start this night")
+  expect tab.count(css(".story")) == 10 and tab.count(css(".key-card")) == 1
+  expect tab.texts(css(".tariff strong")) == ["5 min", "2 min", "7 min"]
+  ride_to(tab, List.filled_by(10, index => index + 1))
+  expect figures(tab) == ["97 min", "97 min", "127 min"]
+}
+
+test "closing the directory keeps the night, whatever was half designed" {
+  tab = open_tab("/")
+  ride_to(tab, [16])
+  tab.click("Hotels")
+  tab.type("Floors", "10")
+  tab.press("escape")
+  expect tab.count(css(".story")) == 30 and figures(tab)[0] == "36 min"
+}
+
+test "a hotel keeps the most stars that were earned in it" {
+  set_time_limit(2m)
+  tab = open_tab("/")
+  tab.click("Guess 15")
+  tab.click("Guess anyway")
+  expect stars_shown(tab, "The Grand") == "0 of 3 stars"
+
+  tab.click("Try again")
+  ride_to(tab, perfect_route)
+  tab.click("Name floor 20 as the limit")
+  tab.click("Try again")
+  ride_to(tab, [10, 20, 14, 11, 12, 13])
+  tab.click("Name floor 12 as the limit")
+  tab.reload()
+  expect stars_shown(tab, "The Grand") == "3 of 3 stars"
+  expect stars_shown(tab, "The Annex") == "0 of 3 stars"
+}

@@ -1,0 +1,7 @@
+import ./rating { most_stars }
+
+pub view Stars(count: Int) {
+  <span class="rating" role="img" aria-label="{count} of {most_stars} stars">
+    for star in 1..=most_stars { <span class.earned={star <= count}>"★"</span> }
+  </span>
+}
