@@ -1,5 +1,6 @@
 import icons { Icon }
 import widgets/dialog
+import widgets/tooltips
 import ./directory { Directory }
 import ./hotel { Hotel }
 import ./controls { Controls }
@@ -20,10 +21,10 @@ view Page() {
   }
 
   <main class="dark">
-    <div class="stage">
+    <div class="stage" id="stage">
       <Sky progress={min(1.0, F64(session.night.spent) / F64(session.night.dawn()))}/>
       <Masthead on.browse={@is_browsing = true}/>
-      <div class="board"><Status night={session.night}/></div>
+      <div class="board"><Status night={session.night} is_practice={session.is_practice}/></div>
       <Tower/>
       <div class="desk">
         if session.night.ending() is some(ending) {
@@ -42,6 +43,7 @@ view Page() {
       <Directory current={session.hotel} on.pick={check_in(value)} on.close={@is_browsing = false}/>
     }
     <dialog.ConfirmDialog/>
+    <tooltips.Tooltips/>
   </main>
 }
 
@@ -66,12 +68,16 @@ view Masthead(on.browse) {
 
 view Narration() {
   <p class="narration" role="status">
-    if session.night.trips.last() is some(trip) {
-      <strong class={trip.outcome.name}>"{words.trip_report(trip)} "</strong>
+    if session.advice is some(floor) {
+      {words.advice(session.night, floor)}
     } else {
-      <strong>"Pick a floor to test. "</strong>
+      if session.night.trips.last() is some(trip) {
+        <strong class={trip.outcome.name}>"{words.trip_report(trip)} "</strong>
+      } else {
+        <strong>"Pick a floor to test. "</strong>
+      }
+      {words.knowledge(session.position)}
     }
-    {words.knowledge(session.position)}
   </p>
 }
 

@@ -24,6 +24,7 @@ view Moves() {
   <div class="moves">
     <button
       class="primary"
+      id="test"
       disabled={not session.night.can_test(session.chosen)}
       aria-busy={session.is_riding}
       on.click={session.ride()}
@@ -32,6 +33,13 @@ view Moves() {
     </button>
     <button disabled={session.is_riding} on.click={session.name_limit()}>
       "Guess {session.chosen}"
+    </button>
+    <button
+      data-tip="Shows the best floor. The night then earns no stars."
+      disabled={session.is_riding}
+      on.click={session.take_hint()}
+    >
+      "Hint"
     </button>
   </div>
 }

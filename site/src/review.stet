@@ -6,6 +6,7 @@ import ./hindsight { Lesson }
 import ./options_chart { OptionsChart }
 import ./trip_log { TripLog }
 import ./paths { Path }
+import ./session
 import ./tree { Tree }
 import ./words
 
@@ -86,6 +87,12 @@ view YourNight(night: Night) {
   </article>
 }
 
+fn play_from(trip_number: Int) {
+  session.rewind_to(trip_number)
+  Window.scroll_to("stage")
+  Window.focus("test")
+}
+
 view LessonCard(night: Night, lesson: Lesson) {
   <div class="lesson">
     <h3>"Trip {lesson.number}: why floor {lesson.best_floor}?"</h3>
@@ -96,5 +103,6 @@ view LessonCard(night: Night, lesson: Lesson) {
       <span class="survived">"survives"</span>" or "<span class="died">"dies"</span>
       " on that floor. The hotel always picks the later one."
     </p>
+    <button on.click={play_from(lesson.number)}>"Play again from trip {lesson.number}"</button>
   </div>
 }

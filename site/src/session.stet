@@ -2,6 +2,7 @@
 import json { Json }
 import storage
 import widgets/dialog
+import ./strategy
 import ./words
 import ./catalog { Venue }
 import ./records
@@ -15,7 +16,14 @@ const ride_time = 900ms
 // A dead card is left in the door for a moment, before the porter carries it down.
 const mourning_time = 600ms
 
-data Moves { hotel: Hotel, floors: List<Floor> = [], named: Floor? = none }
+// A night becomes practice once the player takes a hint or goes back, and then earns no stars.
+data Moves {
+  hotel: Hotel,
+  floors: List<Floor> = [],
+  named: Floor? = none,
+  is_practice: Bool = false,
+}
+
 Moves is Json
 
 live moves =
@@ -25,6 +33,7 @@ pub live hotel = @moves.value.hotel
 live plan = Frozen.of(Plan(@hotel))
 pub live night = replay(@plan, @moves.value.floors, named: @moves.value.named)
 pub live position = @night.position
+pub live is_practice = @moves.value.is_practice
 pub live is_over = @night.ending() is not none
 
 var wanted: Int? = none
@@ -33,6 +42,9 @@ var wanted: Int? = none
 pub live chosen: Floor = (@wanted else (@position.lowest + @position.reach() + 1) / 2).clamp(
   @position.lowest, @position.highest,
 )
+
+// The floor that the player was last advised to test, until they make their next trip.
+pub var advice: Floor? = none
 
 // The floor that the elevator is on its way to, or waiting at.
 var destination: Floor? = none
@@ -51,7 +63,7 @@ pub action ride() {
   @destination = floor
   await sleep(ride_time)
   @moves.set(Moves { ..@moves.value, floors: tested_floors() + [floor] })
-  @wanted = none
+  (@wanted, @advice) = (none, none)
   if @position.porter != floor { await sleep(mourning_time) }
   @destination = none
 }
@@ -67,7 +79,7 @@ pub action name_limit() {
   // Another tab may have played on while the question was open.
   if @moves.value != asked_about { return }
   @moves.set(Moves { ..asked_about, named: floor })
-  records.note(@night)
+  if not @is_practice { records.note(@night) }
 }
 
 fn confirm_guess() -> Bool {
@@ -80,6 +92,21 @@ fn confirm_guess() -> Bool {
   )
 }
 
+pub fn take_hint() {
+  if @is_riding { return }
+  floor = strategy.hint(@night) else return
+  @moves.set(Moves { ..@moves.value, is_practice: true })
+  (@wanted, @advice) = (floor, floor)
+}
+
+// Goes back to just before a trip, which is counted from 1.
+pub fn rewind_to(trip_number: Int) {
+  var floors = tested_floors()
+  floors.truncate(trip_number - 1)
+  settle()
+  @moves.set(Moves { hotel: @hotel, floors, is_practice: not floors.is_empty() })
+}
+
 pub fn start(next: Hotel) {
   settle()
   @moves.set(Moves { hotel: next })
@@ -90,6 +117,5 @@ fn tested_floors() -> List<Floor> { @night.trips.map(trip => trip.floor) }
 // A ride or a choice that was meant for one position mustn't carry over to another.
 fn settle() {
   ride.stop()
-  @destination = none
-  @wanted = none
+  (@destination, @wanted, @advice) = (none, none, none)
 }

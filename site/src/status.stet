@@ -3,11 +3,14 @@ import ./catalog
 import ./night { Night, card_in_hand }
 import ./words
 
-pub view Status(night: Night) {
+pub view Status(night: Night, is_practice: Bool) {
   <section class="status-board" aria-label="The night so far">
     <div class="when">
       <p class="clock">{words.clock_time(night.dawn() - night.spent)}</p>
-      <p class="venue-name">{catalog.title_of(night.plan.hotel)}</p>
+      <p class="venue-name">
+        {catalog.title_of(night.plan.hotel)}
+        if is_practice { " · practice" }
+      </p>
     </div>
     <Cards night={night}/>
     <Timeline night={night}/>

@@ -20,6 +20,19 @@ pub fn next_floor(night: Night, position: Position) -> Floor {
   choices.best_floor(night.plan.value, position)
 }
 
+// The best floor to test now. It's none if there's nothing more to test.
+pub fn hint(night: Night) -> Floor? {
+  claim (result is not none) == night.can_test(night.position.highest)
+  claim if result is some(floor) {
+    night.position.lowest < floor <= night.position.reach()
+      and worst_time(night.plan.hotel, night.position, floor)
+        == least_time(night.plan.hotel, night.position)
+  }
+
+  if not night.can_test(night.position.highest) { return none }
+  choices.best_floor(night.plan.value, night.position)
+}
+
 // The tests that the best strategy makes if this is the limit.
 pub fn route(night: Night, limit: Floor) -> List<Trip> {
   proved require limit <= night.plan.hotel.floors

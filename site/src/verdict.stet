@@ -9,16 +9,26 @@ pub view Verdict(night: Night, ending: Ending) {
   <section class="verdict" id="verdict" tabindex="-1" autofocus aria-label="How the night ended">
     <header>
       <h2>{headline(night, ending)}</h2>
-      if ending is :found(_) {
+      if ending is :found(_) and not session.is_practice {
         <Stars count={rating.stars(night.spent, night.plan.target())}/>
       }
     </header>
     <p>{explanation(night, ending)}</p>
+    if ending is :found(_) and session.is_practice {
+      <small class="muted">
+        "This was practice. Do it without hints or going back to earn the stars."
+      </small>
+    }
     <div class="row">
       <button class="primary" on.click={show_review()}>"Compare with the best strategy"</button>
-      <button on.click={session.start(session.hotel)}>"Try again"</button>
+      <button on.click={try_again()}>"Try again"</button>
     </div>
   </section>
+}
+
+fn try_again() {
+  session.start(session.hotel)
+  Window.focus("test")
 }
 
 fn show_review() {

@@ -1,6 +1,6 @@
 // The sentences and figures that the page shows.
 import ./hindsight { Lesson }
-import ./night { Trip }
+import ./night { Night, Trip }
 import ./position { Outcome, Position }
 
 const minutes_a_day = 24 * 60
@@ -50,4 +50,15 @@ pub fn moral(lesson: Lesson) -> Text {
     some(lost) if lesson.trip.outcome == :died => "Floor {floor} lost you {minutes(lost)}. The hotel killed the card, and left too much to do below."
     some(lost) => "Floor {floor} lost you {minutes(lost)}. The hotel spared the card, and left too much to do above."
   }
+}
+
+pub fn advice(night: Night, floor: Int) -> Text {
+  finish = night.spent + night.plan.time_left(night.position)
+  outlook = if finish < night.dawn() {
+    "You can still be done in {minutes(finish)}."
+  } else {
+    "But even perfect play takes {minutes(finish)} now, which is too late."
+  }
+
+  "The day porter's note says to try floor {floor}. {outlook}"
 }

@@ -1,0 +1,52 @@
+import test_tabs { css, open_tab, wait }
+import ./helpers { figures, ride_to }
+
+with test_tabs
+
+test "following the hints meets the target, but earns no stars" {
+  set_time_limit(2m)
+  tab = open_tab("/")
+  for _ in 0..6 {
+    tab.click("Hint")
+    expect tab.has_text(css(".narration"), "You can still be done in 226 minutes.")
+    tab.click(css("#test"))
+    wait(2s)
+    expect not tab.has_text(css(".narration"), "day porter")
+  }
+
+  tab.reload()
+  tab.click("Name floor 20 as the limit")
+  expect figures(tab)[0] == "226 min" and tab.count(css(".rating")) == 0
+  tab.click("Hotels")
+  expect tab.count(css(".rating")) == 6 and tab.count(css(".earned")) == 0
+}
+
+test "a hint says so when the night can't be saved" {
+  tab = open_tab("/")
+  ride_to(tab, [30])
+  tab.click("Hint")
+  expect tab.texts(css(".narration")) == [
+    "The day porter's note says to try floor 9. But even perfect play takes 332 minutes now, which is too late.",
+  ]
+
+  expect tab.texts(css(".venue-name")) == ["The Grand · practice"]
+  tab.click("Start over")
+  expect tab.texts(css(".venue-name")) == ["The Grand"]
+}
+
+test "going back keeps the trips before that one, as practice" {
+  tab = open_tab("/")
+  ride_to(tab, [30, 29, 5])
+  tab.click("Play again from trip 3")
+  expect tab.texts(css(".piece")) == ["30", "29"] and figures(tab)[0] == "178 min"
+  expect tab.texts(css(".venue-name")) == ["The Grand · practice"]
+  expect tab.count(css(".review")) == 0 and tab.is_focused("Test floor 1")
+}
+
+test "going back to the first trip is a fresh night" {
+  tab = open_tab("/")
+  ride_to(tab, [30, 29, 5])
+  tab.click("Trip 1")
+  tab.click("Play again from trip 1")
+  expect figures(tab)[0] == "0 min" and tab.texts(css(".venue-name")) == ["The Grand"]
+}
