@@ -2,6 +2,8 @@ import icons { Icon }
 import widgets/dialog
 import widgets/tooltips
 import ./directory { Directory }
+import ./help { Help }
+import ./keys
 import ./hotel { Hotel }
 import ./controls { Controls }
 import ./review { Review }
@@ -12,18 +14,20 @@ import ./tower { Tower }
 import ./words
 import ./verdict { Verdict }
 
+type Sheet = hotels | rules
+
 view Page() {
-  var is_browsing = false
+  var sheet: Sheet? = none
 
   fn check_in(hotel: Hotel) {
-    @is_browsing = false
+    @sheet = none
     session.start(hotel)
   }
 
-  <main class="dark">
+  <main class="dark" on.keydown={keys.press(event)}>
     <div class="stage" id="stage">
       <Sky progress={min(1.0, F64(session.night.spent) / F64(session.night.dawn()))}/>
-      <Masthead on.browse={@is_browsing = true}/>
+      <Masthead on.open={@sheet = value}/>
       <div class="board"><Status night={session.night} is_practice={session.is_practice}/></div>
       <Tower/>
       <div class="desk">
@@ -39,15 +43,16 @@ view Page() {
     if session.is_over {
       <Review night={session.night} key={session.night.spent}/>
     }
-    if @is_browsing {
-      <Directory current={session.hotel} on.pick={check_in(value)} on.close={@is_browsing = false}/>
+    if @sheet == :rules { <Help hotel={session.hotel} on.close={@sheet = none}/> }
+    if @sheet == :hotels {
+      <Directory current={session.hotel} on.pick={check_in(value)} on.close={@sheet = none}/>
     }
     <dialog.ConfirmDialog/>
     <tooltips.Tooltips/>
   </main>
 }
 
-view Masthead(on.browse) {
+view Masthead(on.open: Sheet) {
   <header class="masthead">
     <h1>"The Thirtieth Floor Problem"</h1>
     <p>
@@ -56,7 +61,10 @@ view Masthead(on.browse) {
       <strong>"Find the highest floor where they survive, before dawn."</strong>
     </p>
     <div class="toolbar">
-      <button class="ghost small" on.click={on.browse()}>
+      <button class="ghost small" on.click={on.open(:rules)}>
+        <Icon name={icons.book_open}/>"Rules"
+      </button>
+      <button class="ghost small" on.click={on.open(:hotels)}>
         <Icon name={icons.building_2}/>"Hotels"
       </button>
       <button class="ghost small" on.click={session.start(session.hotel)}>

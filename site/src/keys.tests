@@ -1,0 +1,32 @@
+import test_tabs { css, open_tab, wait }
+import ./helpers { figures }
+
+with test_tabs
+
+test "the keys pick a floor, test it, and ask for a hint or a guess" {
+  tab = open_tab("/")
+  for key in ["up", "up", "down", "t"] { tab.press(key) }
+  wait(2s)
+  expect tab.texts(css(".piece")) == ["16"]
+  tab.press("h")
+  expect tab.is_visible("Test floor 22")
+  tab.press("n")
+  expect tab.is_visible("Name floor 22 as the limit?")
+}
+
+test "an arrow moves the slider one floor, and not two" {
+  tab = open_tab("/")
+  tab.press_in("Floor", "up")
+  expect tab.is_visible("Test floor 16")
+}
+
+test "the rules quote this hotel's charges, and the keys rest while they're open" {
+  tab = open_tab("/")
+  tab.click("Rules")
+  expect tab.has_text(css(".help"), "A trip costs 20 minutes, and 1 more for each floor")
+  expect tab.has_text(css(".help"), "spend 10 minutes at the desk")
+  tab.press("t")
+  wait(2s)
+  tab.click("To the elevator")
+  expect figures(tab)[0] == "0 min" and tab.count(css(".help")) == 0
+}
