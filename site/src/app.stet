@@ -9,6 +9,7 @@ import ./controls { Controls }
 import ./review { Review }
 import ./session
 import ./sky { Sky }
+import ./sound
 import ./status { Status }
 import ./tower { Tower }
 import ./words
@@ -69,6 +70,9 @@ view Masthead(on.open: Sheet) {
       </button>
       <button class="ghost small" on.click={session.start(session.hotel)}>
         <Icon name={icons.rotate_ccw}/>"Start over"
+      </button>
+      <button class="ghost small" aria-pressed={sound.is_on} on.click={sound.toggle()}>
+        <Icon name={if sound.is_on { icons.volume_2 } else { icons.volume_x }}/>"Sound"
       </button>
     </div>
   </header>

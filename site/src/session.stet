@@ -2,6 +2,7 @@
 import json { Json }
 import storage
 import widgets/dialog
+import ./sound
 import ./strategy
 import ./words
 import ./catalog { Venue }
@@ -64,7 +65,9 @@ pub action ride() {
   await sleep(ride_time)
   @moves.set(Moves { ..@moves.value, floors: tested_floors() + [floor] })
   (@wanted, @advice) = (none, none)
-  if @position.porter != floor { await sleep(mourning_time) }
+  outcome = @night.trips.last()?.outcome else panic("the trip was allowed")
+  sound.beep(outcome)
+  if outcome == :died { await sleep(mourning_time) }
   @destination = none
 }
 
@@ -79,6 +82,7 @@ pub action name_limit() {
   // Another tab may have played on while the question was open.
   if @moves.value != asked_about { return }
   @moves.set(Moves { ..asked_about, named: floor })
+  if @position.is_solved() { sound.fanfare() }
   if not @is_practice { records.note(@night) }
 }
 
