@@ -52,6 +52,8 @@ h1, h2, h3 { margin: 0; font-family: var(--font-heading); font-weight: normal }
 .board, .desk, .tariff { padding: 1.1rem 1.4rem; border: 1px solid var(--line); background: #0e1431 }
 
 .masthead { grid-area: masthead; display: grid; gap: 0.6rem; padding: 1rem 0 0.6rem }
+/* The blur keeps stars from being read as punctuation. */
+.masthead > p { backdrop-filter: blur(4px) }
 .masthead h1 { color: var(--brass); font-size: clamp(1.6rem, 3vw, 2.4rem); line-height: 1.1 }
 .masthead p { margin: 0 }
 .toolbar { display: flex; flex-wrap: wrap; margin-left: -0.6rem }
@@ -80,16 +82,34 @@ h1, h2, h3 { margin: 0; font-family: var(--font-heading); font-weight: normal }
 .tariff li { margin: 0 }
 .tariff strong { display: block; color: var(--foreground); font-size: 1rem }
 
-.trip-log :is(tr, th) { --row-background: var(--night) }
-.trip-log th { background: var(--night) }
-.trip-log tr:has([aria-current]) { --row-background: var(--secondary) }
-.trip-log :is(th, td):first-child { text-align: start }
+.confirm h2 { margin-bottom: 0.5rem; font-size: 1.4rem }
 
+/* The log's five short columns share whatever width there is, even on a phone. */
+.trip-log table { min-width: 0 !important }
+.trip-log :is(col, th) { width: 20% !important }
+.trip-log :is(th, td) { padding-inline: 0.4rem }
+.trip-log :is(th, td):first-child { text-align: start }
+.trip-log th { background: var(--night) }
+.trip-log tr { --row-background: var(--night) }
+.trip-log tr:has([aria-current]) { --row-background: var(--secondary) }
+
+/* On a phone the clock stands beside the tower, so that the whole game fits on one screen. */
 @media (max-width: 760px) {
-  .stage { grid-template: "masthead" "board" "tower" "desk" "tariff" 1fr / minmax(0, 1fr) }
-  .masthead { gap: 0.3rem; padding: 0.8rem 1rem 0.3rem; font-size: 0.9rem }
-  .board, .desk, .tariff { margin: 0; padding: 0.6rem 1rem; border-inline: 0; border-radius: 0 }
-  .desk { position: sticky; bottom: 0; gap: 0.3rem; border-top: 1px solid var(--line) }
+  .stage {
+    grid-template:
+      "masthead masthead" auto
+      "tower board" auto
+      "tower tariff" 1fr
+      "desk desk" auto / minmax(0, 1fr) 9rem;
+  }
+
+  .masthead { gap: 0.3rem; padding: 0.7rem 0.8rem 0.3rem; font-size: 0.875rem }
+  .toolbar button { gap: 0.3rem; padding-inline: 0.5rem }
+  .board, .tariff { margin: 0 0.5rem 0 0; padding: 0.6rem }
+  .board { margin-top: 0.5rem }
+  .tariff { align-self: start; grid-template-columns: 1fr; gap: 0.35rem; border-top: 0; font-size: 0.72rem }
+  .tariff strong { display: inline; font-size: inherit }
+  .desk { gap: 0.3rem; padding: 0.6rem 0.8rem; border: 0; border-top: 1px solid var(--line) }
   .narration { font-size: 0.875rem }
 }
 

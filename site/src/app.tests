@@ -51,7 +51,7 @@ test "the player is warned before risking the last card, or the dawn" {
   ride_to(tab, [30, 29])
   expect tab.is_visible("Test floor 1") and tab.count(css(".peril")) == 0
   tab.click("One floor up")
-  expect tab.texts(css(".peril")) == ["No cards left, and no answer"]
+  expect tab.texts(css(".peril")) == ["Out of cards, unsolved"]
 
   // These bring the clock to 220 minutes, and a death on floor 3 would take 34 more.
   ride_to(tab, [1, 2])
@@ -110,4 +110,15 @@ test "a saved night that makes no sense is dropped" {
   tab.store(:local, "night", `{"hotel": {"floors": 900}, "floors": [99]}`)
   tab.reload()
   expect figures(tab) == ["0 min", "226 min", "256 min"]
+}
+
+test "the whole game fits a small phone, and nothing in the review is cut off" {
+  tab = open_tab("/")
+  tab.resize(360, 740)
+  (tower, desk) = (tab.bounding_box(css(".tower")), tab.bounding_box(css(".desk")))
+  expect tower.y + tower.height <= desk.y + 1.0 and desk.y + desk.height <= 741.0
+
+  ride_to(tab, [30, 29, 5])
+  expect not tab.overflows_horizontally(css("html"))
+  expect not tab.overflows_horizontally(css(".trip-log"))
 }

@@ -30,5 +30,6 @@
 @media (max-width: 760px) {
   .controls { gap: 0.45rem }
   .prospects { min-height: 2.9rem }
+  .prospect small { font-size: 0.8rem }
   .prospect { padding: 0.25rem 0.5rem; font-size: 0.8rem }
 }

@@ -82,7 +82,7 @@ view Prospect(trip: Trip) {
     </span>
     <strong>"+{trip.minutes} min"</strong>
     if trip.to().is_stranded() {
-      <small class="peril">"No cards left, and no answer"</small>
+      <small class="peril">"Out of cards, unsolved"</small>
     } else if session.night.spent + trip.minutes >= session.night.dawn() {
       <small class="peril">"Dawn breaks first"</small>
     } else {

@@ -1,5 +1,5 @@
 .directory { width: min(46rem, 100vw - 1.5rem); max-width: none }
-header { display: flex; align-items: center; justify-content: space-between; gap: 1rem }
+header { display: flex; flex-wrap: nowrap; align-items: center; justify-content: space-between; gap: 1rem }
 h2 { color: var(--brass); font-size: 1.6rem }
 h3 { grid-column: 1 / -1; font-size: 1.25rem }
 

@@ -12,7 +12,7 @@
 .moon {
   fill: #f6ecd0;
   opacity: calc(4 - var(--progress) * 4);
-  translate: calc(var(--progress) * -30px) calc(var(--progress) * 300px);
+  translate: calc(var(--progress) * -30px) calc(var(--progress) * 240px);
 }
 
 .sun {
@@ -26,5 +26,5 @@
 .lamp { fill: var(--brass); opacity: 0.45 }
 
 @media (max-width: 760px) {
-  .sky { grid-area: tower }
+  .sky { grid-area: 2 / 1 / 4 / 3 }
 }

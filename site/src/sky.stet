@@ -14,7 +14,7 @@ pub view Sky(progress: F64) {
           />
         }
       </g>
-      <path class="moon" d="M250 90a44 44 0 1 0 40 66a38 38 0 0 1-40-66z"/>
+      <path class="moon" d="M250 170a44 44 0 1 0 40 66a38 38 0 0 1-40-66z"/>
       <circle class="sun" cx="270" cy="930" r="80"/>
       for block in 0..27 { <Block number={block}/> }
     </svg>

@@ -65,8 +65,13 @@ dd { margin: 0; font-weight: 600 }
 .dawn dd { color: var(--dawn) }
 
 @media (max-width: 760px) {
-  .status-board { gap: 0.35rem }
+  .status-board { grid-template-columns: minmax(0, 1fr); gap: 0.5rem }
   .clock { font-size: 1.6rem }
-  .key-card { width: 1.3rem }
-  dl { gap: 0.7rem; font-size: 0.8rem }
+  .venue-name { font-size: 0.8rem }
+  .cards { gap: 0.3rem }
+  .key-card { width: 1.5rem }
+  .timeline { height: 0.7rem }
+  .piece { color: transparent }
+  dl { display: grid; grid-template-columns: 1fr; gap: 0; font-size: 0.8rem }
+  dl div, dl div:first-child { justify-content: space-between; margin: 0 }
 }

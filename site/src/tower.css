@@ -66,6 +66,7 @@
 .face { fill: #b9794f }
 
 @media (max-width: 760px) {
-  .tower { position: relative; height: max(30rem, 100dvh - 19rem) }
-  .story text { font-size: 16px }
+  .tower { position: relative; height: auto; max-height: max(21rem, 100dvh - 22.5rem) }
+  .story text { font-size: 22px }
+  .story.odd:not(.chosen) text { opacity: 0 }
 }

@@ -41,7 +41,7 @@ fn press(floor: Floor) {
 pub view Tower() {
   roof = top_of(session.hotel.floors)
 
-  <svg class="tower" viewBox="60 0 450 820" role="img" aria-label="The hotel and its elevator">
+  <svg class="tower" viewBox="90 0 410 820" role="img" aria-label="The hotel and its elevator">
     <Roof top={roof}/>
     <rect class="wall" x="120" y={roof} width="280" height={lobby_top - roof}/>
     <path
@@ -68,6 +68,7 @@ view Story(floor: Floor) {
   <g
     class="story {light_on(floor, session.position).name}"
     class.chosen={floor == session.chosen and not session.is_over}
+    class.odd={floor % 2 == 1}
     class.open={session.night.can_test(floor)}
     data-floor={floor}
     role="presentation"

@@ -45,7 +45,7 @@ pub view Tree(night: Night, best: [Path], traced: Floor, width: Int, on.trace: F
 
   <svg
     class="tree"
-    viewBox="0 0 {width} {frame.y(0) + 58}"
+    viewBox="0 0 {width} {frame.y(0) + 70}"
     role="img"
     aria-label="The best strategy as a tree, with your route over it"
   >
@@ -126,7 +126,7 @@ view Axis(frame: Frame, target: Int, dawn: Int) {
     }
     <g class="target">
       <path d="M{frame.x(target)} 8V{bottom}"/>
-      <text x={frame.x(target) - 5} y="18">"target {target}"</text>
+      <text x={max(frame.x(target) - 5, 60)} y="18">"target {target}"</text>
     </g>
     <g class="dawn">
       <path d="M{frame.x(dawn)} 8V{bottom}"/>

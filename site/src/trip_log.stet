@@ -7,13 +7,12 @@ import ./words
 data Entry { number: Int, tested: Text, minutes: Text, best: Int, lost: Text }
 Entry is fields.Fields
 
-// The widths are narrow enough for a phone.
 const columns: List<Column> = [
-  data_table.column("number", "Trip", sortable: false, width: 68),
-  data_table.column("tested", "Floor", sortable: false, width: 66, numeric: true),
-  data_table.column("minutes", "Took", sortable: false, width: 76, numeric: true),
-  data_table.column("best", "Best", sortable: false, width: 56, numeric: true),
-  data_table.column("lost", "Lost", sortable: false, width: 84, numeric: true),
+  data_table.column("number", "Trip", sortable: false),
+  data_table.column("tested", "Floor", sortable: false, numeric: true),
+  data_table.column("minutes", "Took", sortable: false, numeric: true),
+  data_table.column("best", "Best", sortable: false, numeric: true),
+  data_table.column("lost", "Lost", sortable: false, numeric: true),
 ]
 
 fn entry_for(lesson: Lesson) -> Entry {
