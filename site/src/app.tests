@@ -122,3 +122,8 @@ test "the whole game fits a small phone, and nothing in the review is cut off" {
   expect not tab.overflows_horizontally(css("html"))
   expect not tab.overflows_horizontally(css(".trip-log"))
 }
+
+test "nothing that a player presses breaks the page" {
+  set_time_limit(3m)
+  open_tab("/").run_random_steps(80)
+}

@@ -33,4 +33,6 @@ pub fn Venue.hotel(self) -> Hotel {
 // It's none for a hotel of the player's own design.
 pub fn venue_of(hotel: Hotel) -> Venue? { Venue.all.first_where(venue => venue.hotel() == hotel) }
 
+pub fn venue_after(hotel: Hotel) -> Venue? { Venue.all.get(Int(try venue_of(hotel)) + 1) }
+
 pub fn title_of(hotel: Hotel) -> Str { venue_of(hotel)?.title else "Your own hotel" }

@@ -40,7 +40,7 @@
 .chosen text { fill: white; font-weight: bold }
 
 .tag, .elevator { pointer-events: none }
-.tag { animation: appear 0.4s }
+.tag, .plaque { animation: appear 0.4s }
 .tag.survived path { fill: var(--survived) }
 .tag.died path { fill: var(--died) }
 .tag text { fill: var(--night); font-size: 12px; font-weight: bold; dominant-baseline: central }
@@ -48,10 +48,10 @@
 @keyframes appear { from { opacity: 0 } }
 
 .pointer { cursor: pointer; transition: translate 0.12s }
-.pointer path { fill: var(--brass) }
+.flag path { fill: var(--brass) }
 .pointer:hover path { fill: #ffd990 }
 
-.pointer text {
+.flag text {
   fill: var(--night);
   font-size: 15px;
   font-weight: bold;

@@ -59,6 +59,9 @@ pub view Tower() {
       </g>
     }
     if session.night.can_test(session.chosen) and not session.is_riding { <Pointer/> }
+    if session.night.ending() is some(:found(limit)) {
+      <g class="plaque" transform="translate(404 {middle_of(limit)})"><Flag label="The limit"/></g>
+    }
   </svg>
 }
 
@@ -97,8 +100,14 @@ view Pointer() {
     style.translate="404px {middle_of(session.chosen)}px"
     on.click={session.ride()}
   >
+    <Flag label="Test {session.chosen}"/>
+  </g>
+}
+
+view Flag(label: Str) {
+  <g class="flag">
     <path d="M0 0l10-12h76a4 4 0 0 1 4 4v16a4 4 0 0 1-4 4h-76z"/>
-    <text x="48">"Test {session.chosen}"</text>
+    <text x="48">{label}</text>
   </g>
 }
 

@@ -1,4 +1,6 @@
 // How the night ended.
+import ./catalog
+import ./hotel { Hotel }
 import ./night { Ending, Night }
 import ./rating
 import ./stars { Stars }
@@ -21,13 +23,16 @@ pub view Verdict(night: Night, ending: Ending) {
     }
     <div class="row">
       <button class="primary" on.click={show_review()}>"Compare with the best strategy"</button>
-      <button on.click={try_again()}>"Try again"</button>
+      <button on.click={begin(night.plan.hotel)}>"Try again"</button>
+      if ending is :found(_) and catalog.venue_after(night.plan.hotel) is some(next) {
+        <button on.click={begin(next.hotel())}>"Next: {next.title}"</button>
+      }
     </div>
   </section>
 }
 
-fn try_again() {
-  session.start(session.hotel)
+fn begin(hotel: Hotel) {
+  session.start(hotel)
   Window.focus("test")
 }
 

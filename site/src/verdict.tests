@@ -30,6 +30,9 @@ test "a slower night says how much slower" {
   expect verdict(tab)
     == ["Solved before dawn", "The limit is floor 29. You took 4 minutes more than the target."]
   expect stars(tab) == "2 of 3 stars"
+  expect tab.attribute(css(".plaque"), "transform") == "translate(404 129)"
+  tab.click("Next: The Antique")
+  expect tab.texts(css(".venue-name")) == ["The Antique"] and tab.count(css(".plaque")) == 0
 }
 
 test "a guess can be taken back, and if it isn't, the hotel refutes it" {
@@ -71,4 +74,29 @@ test "dawn ends the night" {
   ride_to(tab, [30, 29, 1, 2, 3, 4])
   expect verdict(tab)[0] == "Dawn got there first" and verdict(tab)[1].ends_with("from 4 to 28.")
   expect tab.texts(css(".clock")) == ["6:06 am"]
+}
+
+test "the limit can be the lobby" {
+  tab = open_tab("/")
+  tab.store(:local, "night", saved_night(`"per_floor": 0, "per_trip": 0, "per_return": 0`, "1"))
+  tab.click("Name the lobby as the limit")
+  expect verdict(tab)[1].starts_with("The limit is the lobby.")
+  expect tab.texts(css(".leaf.traced .total")) == ["0 min"]
+}
+
+test "a limit that's found on the stroke of dawn can't be named" {
+  tab = open_tab("/")
+  tab.store(
+    :local,
+    "night",
+    saved_night(`"per_floor": 0, "per_trip": 30, "per_return": 0`, "1, 2, 3, 4"),
+  )
+  expect verdict(tab)
+    == ["Dawn got there first", "You tracked the limit down to floor 3, but too late."]
+  expect tab.texts(css(".clock")) == ["6:00 am"]
+}
+
+// A night in a hotel of four floors.
+fn saved_night(charges: Str, floors: Str) -> Text {
+  "\{\"hotel\": \{\"floors\": 4, \"cards\": 3, {charges}}, \"floors\": [{floors}]}"
 }
