@@ -1,19 +1,19 @@
 import icons { Icon }
 import widgets/dialog
 import widgets/tooltips
+import ./controls { Controls }
 import ./directory { Directory }
 import ./help { Help }
-import ./keys
 import ./hotel { Hotel }
-import ./controls { Controls }
+import ./keys
 import ./review { Review }
 import ./session
 import ./sky { Sky }
 import ./sound
 import ./status { Status }
 import ./tower { Tower }
-import ./words
 import ./verdict { Verdict }
+import ./words
 
 type Sheet = hotels | rules
 

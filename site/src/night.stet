@@ -70,6 +70,8 @@ pub fn Night.dawn(self) -> Int { @plan.target() + grace }
 
 // It's none while the night is still being played.
 pub fn Night.ending(self) -> Ending? {
+  claim (result is none) == (not @position.is_stranded() and @spent < @dawn() and @named is none)
+
   // A night is won only in time, and only by naming the one limit that the answers leave.
   claim (result is some(:found(_)))
     == (@position.is_solved() and @named == @position.lowest and @spent < @dawn())

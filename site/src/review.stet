@@ -1,13 +1,13 @@
 // After the night: the player's route beside the best strategy.
 import extra/zoomable { Zoomable }
+import ./hindsight { Lesson }
 import ./hotel { Floor }
 import ./night { Night }
-import ./hindsight { Lesson }
 import ./options_chart { OptionsChart }
-import ./trip_log { TripLog }
 import ./paths { Path }
 import ./session
 import ./tree { Tree }
+import ./trip_log { TripLog }
 import ./words
 
 var window_width = Window.size().0

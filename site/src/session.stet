@@ -2,14 +2,14 @@
 import json { Json }
 import storage
 import widgets/dialog
-import ./sound
-import ./strategy
-import ./words
 import ./catalog { Venue }
-import ./records
 import ./hotel { Floor, Hotel }
 import ./night { replay }
 import ./plan { Plan }
+import ./records
+import ./sound
+import ./strategy
+import ./words
 
 // The elevator's transition in tower.css has to fit in this.
 const ride_time = 900ms

@@ -3,8 +3,8 @@ import ./catalog
 import ./hotel { Hotel }
 import ./night { Ending, Night }
 import ./rating
-import ./stars { Stars }
 import ./session
+import ./stars { Stars }
 import ./words
 
 pub view Verdict(night: Night, ending: Ending) {

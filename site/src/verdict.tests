@@ -96,6 +96,14 @@ test "a limit that's found on the stroke of dawn can't be named" {
   expect tab.texts(css(".clock")) == ["6:00 am"]
 }
 
+test "naming the limit with a double click doesn't also press what appears under it" {
+  tab = open_tab("/")
+  tab.resize(390, 800)
+  tab.store(:local, "night", saved_night(`"per_floor": 0, "per_trip": 0, "per_return": 0`, "1"))
+  tab.double_click("Name the lobby as the limit")
+  expect verdict(tab).first() == "A perfect night"
+}
+
 // A night in a hotel of four floors.
 fn saved_night(charges: Str, floors: Str) -> Text {
   "\{\"hotel\": \{\"floors\": 4, \"cards\": 3, {charges}}, \"floors\": [{floors}]}"
