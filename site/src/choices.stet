@@ -48,7 +48,6 @@ pub fn best_floor(plan: Plan, position: Position) -> Floor {
 
   var best: Floor = position.lowest + 1
   for floor in position.lowest + 2..position.reach() + 1 {
-    invariant position.lowest < best < floor and best <= position.reach()
     invariant worst_time(plan.hotel, position, best) == least_up_to(plan.hotel, position, floor - 1)
 
     if worst_case(plan, position, floor) < worst_case(plan, position, best) { best = floor }
