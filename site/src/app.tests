@@ -25,6 +25,7 @@ test "each trip is charged, and a dead card is gone" {
   expect tab.texts(css(".key-card.dead")) == ["1"]
   expect tab.texts(css(".piece.survived")) == ["16"] and tab.texts(css(".piece.died")) == ["22"]
   expect tab.attribute(css(".piece.died"), "style") == "width: 22.7%;"
+  expect tab.attribute(css(".overtime"), "style") == "left: 88.3%;"
 }
 
 test "both outcomes are priced from where the porter stands" {
@@ -57,6 +58,18 @@ test "the player is warned before risking the last card, or the dawn" {
   ride_to(tab, [1, 2])
   expect tab.count(css(".peril")) == 0
   ride_to(tab, [3])
+  expect tab.texts(css(".peril")) == ["Dawn breaks first", "Dawn breaks first"]
+}
+
+test "a trip that would end on the stroke of dawn gets the warning too" {
+  tab = open_tab("/")
+  tab.click("Hotels")
+  tab.click("The Interview")
+
+  // Every trip takes 30 minutes here, and dawn is at 270.
+  ride_to(tab, [1, 2, 3, 4, 5, 6, 7])
+  expect tab.count(css(".peril")) == 0
+  ride_to(tab, [8])
   expect tab.texts(css(".peril")) == ["Dawn breaks first", "Dawn breaks first"]
 }
 

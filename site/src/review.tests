@@ -49,6 +49,15 @@ test "the player's route is drawn on the same scales" {
   expect (tab.attribute(css(".your-line"), "d") else "").ends_with("V418H574")
 }
 
+test "a route that ends with a live card stops on that floor" {
+  tab = open_tab("/")
+  tab.resize(1280, 800)
+  ride_to(tab, [16])
+  tab.click("Guess 23")
+  tab.click("Guess anyway")
+  expect tab.attribute(css(".your-line"), "d") == "M22 334H103M103 334V334H103"
+}
+
 test "a perfect night lies along the tree" {
   tab = open_tab("/")
   ride_to(tab, perfect_route)
