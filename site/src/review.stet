@@ -102,6 +102,9 @@ view LessonCard(night: Night, lesson: Lesson) {
       "The dots show when the night would end, with perfect play afterward, if the card "
       <span class="survived">"survives"</span>" or "<span class="died">"dies"</span>
       " on that floor. The hotel always picks the later one."
+      if lesson.options.any(option => option.if_died is none) {
+        " A cross means that a death there would leave you with no cards and no answer."
+      }
     </p>
     <button on.click={play_from(lesson.number)}>"Play again from trip {lesson.number}"</button>
   </div>

@@ -121,3 +121,14 @@ test "a night without cards opens at the trip that lost the last one" {
   expect tab.texts(css(".lesson h3")) == ["Trip 3: why floor 1?"]
   expect tab.count(css(".option .stranded")) == 27
 }
+
+test "the tree stays still while routes of different lengths are traced" {
+  tab = open_tab("/")
+  tab.click("Hotels")
+  tab.type("Cards", "1")
+  tab.click("Start this night")
+  ride_to(tab, [9])
+  short = tab.bounding_box(css(".tracer")).height
+  tab.type("Limit to trace", "If the limit is 30")
+  expect tab.count(css(".steps li")) == 31 and tab.bounding_box(css(".tracer")).height == short
+}

@@ -41,7 +41,13 @@ fn press(floor: Floor) {
 pub view Tower() {
   roof = top_of(session.hotel.floors)
 
-  <svg class="tower" viewBox="90 0 410 820" role="img" aria-label="The hotel and its elevator">
+  <svg
+    class="tower"
+    viewBox="90 0 410 820"
+    preserveAspectRatio="xMidYMax"
+    role="img"
+    aria-label="The hotel and its elevator"
+  >
     <Roof top={roof}/>
     <rect class="wall" x="120" y={roof} width="280" height={lobby_top - roof}/>
     <path

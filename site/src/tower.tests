@@ -56,3 +56,10 @@ test "the elevator and each tag are drawn level with their floor" {
     expect (box.y + box.height / 2.0 - band.y - band.height / 2.0).abs() < 1.5
   }
 }
+
+test "the hotel stands on the ground in a tall, narrow window" {
+  tab = open_tab("/")
+  tab.resize(800, 900)
+  shaft = tab.bounding_box(css(".shaft"))
+  expect 885.0 < shaft.y + shaft.height <= 900.0
+}
