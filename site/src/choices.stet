@@ -1,6 +1,6 @@
 // The two sides' choices: the hotel's answer to a test, and the porter's best floor.
 import ./hotel { Floor, Hotel }
-import ./minimax { least_time, least_up_to, time_if, worst_time }
+import ./minimax { is_lowest_best, least_time, least_up_to, time_if, worst_outcome, worst_time }
 import ./plan { Plan }
 import ./position { Outcome, Position }
 
@@ -16,6 +16,7 @@ pub fn time_after(plan: Plan, position: Position, floor: Floor, outcome: Outcome
 // stranded costs more than any number of minutes.
 pub fn answer(plan: Plan, position: Position, floor: Floor) -> Outcome {
   proved require position.can_test(floor) and position.highest <= plan.hotel.floors
+  claim result == worst_outcome(plan.hotel, position, floor)
   claim if position.after(floor, :died).is_stranded() {
     result == :died
   } else {
@@ -45,10 +46,14 @@ pub fn best_floor(plan: Plan, position: Position) -> Floor {
   proved require position.can_test(position.highest) and position.highest <= plan.hotel.floors
   claim position.lowest < result <= position.reach()
   claim worst_time(plan.hotel, position, result) == least_time(plan.hotel, position)
+  claim is_lowest_best(plan.hotel, position, result)
 
   var best: Floor = position.lowest + 1
   for floor in position.lowest + 2..position.reach() + 1 {
     invariant worst_time(plan.hotel, position, best) == least_up_to(plan.hotel, position, floor - 1)
+    invariant every lower in position.lowest + 1..best {
+      worst_time(plan.hotel, position, lower) > worst_time(plan.hotel, position, best)
+    }
 
     if worst_case(plan, position, floor) < worst_case(plan, position, best) { best = floor }
   }

@@ -35,3 +35,29 @@ pub spec fn worst_time(hotel: Hotel, position: Position, floor: Floor) -> Int {
 
   max(time_if(hotel, position, floor, :survived), time_if(hotel, position, floor, :died))
 }
+
+// The answer that the hotel gives. A card survives only if that's strictly worse for the porter, so
+// it dies on a tie. Saved nights are replayed through this, and a change here would rewrite them.
+pub spec fn worst_outcome(hotel: Hotel, position: Position, floor: Floor) -> Outcome {
+  require position.can_test(floor)
+
+  if position.after(floor, :died).is_stranded() { return :died }
+  if time_if(hotel, position, floor, :survived) > time_if(hotel, position, floor, :died) {
+    return :survived
+  }
+
+  :died
+}
+
+// Testing this floor risks nothing, and still allows the least time.
+pub spec fn is_best(hotel: Hotel, position: Position, floor: Floor) -> Bool {
+  position.can_test(floor)
+    and not position.after(floor, :died).is_stranded()
+    and worst_time(hotel, position, floor) == least_time(hotel, position)
+}
+
+// Only one floor is the lowest of the best, so this leaves no choice.
+pub spec fn is_lowest_best(hotel: Hotel, position: Position, floor: Floor) -> Bool {
+  is_best(hotel, position, floor)
+    and every lower in 0..floor { not is_best(hotel, position, lower) }
+}

@@ -1,7 +1,7 @@
 // One night's play, from the first trip until the limit is named or the night is lost.
 import ./choices
 import ./hotel { Floor, Hotel }
-import ./minimax { least_time, worst_time }
+import ./minimax { least_time, worst_outcome, worst_time }
 import ./plan { Plan }
 import ./position { Outcome, Position, opening }
 
@@ -50,6 +50,10 @@ pub type Night {
     every earlier in 0..later {
       if @trips[earlier].outcome == :died { @trips[earlier].card < @trips[later].card }
     }
+  }
+  // Every answer was the hotel's worst, with ties going against the card.
+  claim every trip in @trips {
+    trip.outcome == worst_outcome(@plan.hotel, trip.from, trip.floor)
   }
   // The clock is the sum of the trips, and nobody finds the limit in less than the target.
   claim @spent == @trips.sum(trip => trip.minutes)

@@ -1,7 +1,7 @@
 // The best strategy, as the route that it takes for each limit that the hotel might have.
 import ./choices
 import ./hotel { Floor }
-import ./minimax { least_time, worst_time }
+import ./minimax { is_lowest_best, least_time, worst_time }
 import ./night { Night, Trip }
 import ./position { Outcome, Position, opening }
 
@@ -20,7 +20,8 @@ pub fn next_floor(night: Night, position: Position) -> Floor {
   choices.best_floor(night.plan.value, position)
 }
 
-// The best floor to test now. It's none if there's nothing more to test.
+// The best floor to test now, or the lowest if several are. It's none if there's nothing more to
+// test.
 pub fn hint(night: Night) -> Floor? {
   claim (result is not none) == night.can_test(night.position.highest)
   claim if result is some(floor) {
@@ -28,6 +29,8 @@ pub fn hint(night: Night) -> Floor? {
       and worst_time(night.plan.hotel, night.position, floor)
         == least_time(night.plan.hotel, night.position)
   }
+
+  claim if result is some(floor) { is_lowest_best(night.plan.hotel, night.position, floor) }
 
   if not night.can_test(night.position.highest) { return none }
   choices.best_floor(night.plan.value, night.position)

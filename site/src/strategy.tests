@@ -28,3 +28,10 @@ test "the slowest route takes exactly the target" (hotel: Hotel) {
     List.filled_by(hotel.floors + 1, limit => route(night, Floor(limit)).sum(trip => trip.minutes))
   expect times.max() == night.plan.target()
 }
+
+test "of two equally good floors, the hint is the lower" {
+  hotel = Hotel { floors: 6, cards: 3, per_floor: 0, per_trip: 10, per_return: 0 }
+  night = replay(Frozen.of(Plan(hotel)), [])
+  expect choices.minutes_lost(night.plan.value, night.position, 4) == 0
+  expect hint(night) == 3
+}
