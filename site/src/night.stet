@@ -70,7 +70,11 @@ pub fn Night.new(plan: Frozen<Plan>) -> Night {
 }
 
 // The minutes from the start of the night until dawn.
-pub fn Night.dawn(self) -> Int { @plan.target() + grace }
+pub fn Night.dawn(self) -> Int {
+  claim result == least_time(@plan.hotel, opening(@plan.hotel)) + 30
+
+  @plan.target() + grace
+}
 
 // It's none while the night is still being played.
 pub fn Night.ending(self) -> Ending? {
@@ -82,7 +86,13 @@ pub fn Night.ending(self) -> Ending? {
   claim if result is some(:found(limit)) { @named == limit }
 
   // A limit that's shown to refute a guess agrees with the answers too.
-  claim if result is some(:wrong(named, limit)) { limit != named and @position.allows(limit) }
+  claim if result is some(:wrong(named, limit)) {
+    @named == named and limit != named and @position.allows(limit)
+  }
+
+  // A lost night is put down to the right cause. Running out of cards comes before the dawn.
+  claim (result is some(:stranded)) == @position.is_stranded()
+  claim (result is some(:too_late)) == (not @position.is_stranded() and @spent >= @dawn())
 
   if @position.is_stranded() { return Ending.stranded }
   if @spent >= @dawn() { return Ending.too_late }
@@ -92,12 +102,28 @@ pub fn Night.ending(self) -> Ending? {
   Ending.found(named)
 }
 
-pub fn Night.can_test(self, floor: Int) -> Bool { @ending() is none and @position.can_test(floor) }
+// While the night is open, a floor can be tested just when the limits that are left disagree on it.
+pub fn Night.can_test(self, floor: Int) -> Bool {
+  claim result == (@ending() is none and @position.lowest < floor <= @position.highest)
+
+  @ending() is none and @position.can_test(floor)
+}
 
 pub fn Night.can_name(self, floor: Int) -> Bool { @ending() is none and @position.allows(floor) }
 
 // The two ways that testing a floor could go. There are none if it can't be tested.
 pub fn Night.prospects(self, floor: Floor) -> List<Trip> {
+  spec hotel = @plan.hotel
+  spec ride = hotel.per_trip + hotel.per_floor * (floor - @position.porter)
+  claim result.size == if @can_test(floor) { 2 } else { 0 }
+  claim every trip in result { trip == Trip(hotel, @position, floor, trip.outcome) }
+  claim if @can_test(floor) {
+    result[0].outcome == :survived
+      and result[0].minutes == ride
+      and result[1].outcome == :died
+      and result[1].minutes == ride + hotel.per_floor * floor + hotel.per_return
+  }
+
   if not @can_test(floor) { return [] }
   Outcome.all.map(outcome => Trip(@plan.hotel, @position, floor, outcome))
 }
@@ -121,6 +147,13 @@ pub fn Night.try_card(edit self, floor: Floor) -> Bool {
       and trip.floor == floor
       and trip.minutes == hotel.per_trip + hotel.per_floor * (floor - from.porter) + way_back
       and @position.porter == if trip.outcome == :died { 0 } else { floor }
+  }
+
+  // The trip is one of the two that were offered, and the clock moves by the price that was shown.
+  claim if result {
+    trip = @trips[@trips.size - 1]
+    (old self).prospects(floor)[if trip.outcome == :died { 1 } else { 0 }] == trip
+      and @spent == old @spent + trip.minutes
   }
 
   // Of the two answers, the hotel gives the one that makes the night longer.

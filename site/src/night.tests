@@ -53,3 +53,14 @@ test "the best floors win any hotel, in exactly the target" (hotel: Hotel) {
   expect night.name_limit(limit) and night.ending() == Ending.found(limit)
   expect night.spent == night.plan.target()
 }
+
+test "a trip costs what was shown for its outcome" (hotel: Hotel, floors: List<Floor>) {
+  var night = Night(Frozen.of(Plan(hotel)))
+  for floor in floors {
+    (offers, before) = (night.prospects(floor), copy night.spent)
+    expect night.try_card(floor) == not offers.is_empty()
+    outcome = night.trips.last()?.outcome
+    price = offers.first_where(offer => offer.outcome == outcome)?.minutes else 0
+    expect night.spent == before + price
+  }
+}
