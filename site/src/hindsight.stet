@@ -19,6 +19,9 @@ pub data Lesson {
 }
 
 pub fn lessons(night: Night) -> List<Lesson> {
+  claim never panics
+  claim terminates
+
   var found = List<Lesson>(), spent = 0
   for index, trip in night.trips {
     found.push(Lesson {

@@ -8,6 +8,9 @@ pub const most_cards = 4
 pub const slowest_pace = 3
 pub const most_charge = 60
 
+// The minutes to ride to the top of the tallest, slowest hotel, and to come back with a dead card.
+pub const longest_trip = 2 * (most_charge + slowest_pace * most_floors)
+
 // Floor 0 is the lobby, where the desk is. A limit of 0 means that cards die on every floor.
 pub type Floor = Int where 0 <= it <= most_floors
 pub type Cards = Int where 0 <= it <= most_cards

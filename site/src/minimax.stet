@@ -1,11 +1,12 @@
 // What "the least time" means. These definitions are far too slow to run, and are here for the
 // proofs: plan.stet works the same numbers out quickly, and is proved to agree.
-import ./hotel { Floor, Hotel }
+import ./hotel { Floor, Hotel, longest_trip }
 import ./position { Outcome, Position }
 
 // The least time in which the limit is sure to be found from here, whatever the hotel answers.
 pub spec fn least_time(hotel: Hotel, position: Position) -> Int {
   decreases (position.highest - position.lowest, 2, 0)
+  claim 0 <= result <= longest_trip * (position.highest - position.lowest)
 
   if position.is_solved() or position.is_stranded() { return 0 }
   least_up_to(hotel, position, position.reach())
@@ -15,6 +16,7 @@ pub spec fn least_time(hotel: Hotel, position: Position) -> Int {
 pub spec fn least_up_to(hotel: Hotel, position: Position, top: Floor) -> Int {
   require position.can_test(top)
   decreases (position.highest - position.lowest, 1, top)
+  claim 0 <= result <= longest_trip * (position.highest - position.lowest)
 
   worst = max(time_if(hotel, position, top, :survived), time_if(hotel, position, top, :died))
   if top == position.lowest + 1 { return worst }
@@ -25,6 +27,7 @@ pub spec fn least_up_to(hotel: Hotel, position: Position, top: Floor) -> Int {
 pub spec fn time_if(hotel: Hotel, position: Position, floor: Floor, outcome: Outcome) -> Int {
   require position.can_test(floor)
   decreases (position.highest - position.lowest, 0, 0)
+  claim 0 <= result <= longest_trip * (position.highest - position.lowest)
 
   position.minutes_for(hotel, floor, outcome) + least_time(hotel, position.after(floor, outcome))
 }

@@ -1,6 +1,6 @@
 // One night's play, from the first trip until the limit is named or the night is lost.
 import ./choices
-import ./hotel { Floor, Hotel }
+import ./hotel { Floor, Hotel, longest_trip }
 import ./minimax { least_time, worst_outcome, worst_time }
 import ./plan { Plan }
 import ./position { Outcome, Position, opening }
@@ -10,7 +10,7 @@ pub const grace = 30
 
 // One test. The cards are numbered from 1, in the order that they're used.
 pub data Trip { from: Position, floor: Floor, card: Int, outcome: Outcome, minutes: Int }
-  where from.can_test(floor)
+  where from.can_test(floor) and 0 <= minutes <= longest_trip
 
 pub fn Trip.new(hotel: Hotel, from: Position, floor: Floor, outcome: Outcome) -> Trip {
   proved require from.can_test(floor)
@@ -55,6 +55,9 @@ pub type Night {
   claim every trip in @trips {
     trip.outcome == worst_outcome(@plan.hotel, trip.from, trip.floor)
   }
+  // Each trip rules out a limit, so a night can't go on for ever, and nor can its clock.
+  claim @trips.size + @position.highest - @position.lowest <= @plan.hotel.floors
+  claim 0 <= @spent <= longest_trip * @trips.size
   // The clock is the sum of the trips, and nobody finds the limit in less than the target.
   claim @spent == @trips.sum(trip => trip.minutes)
   claim @position.is_stranded()
@@ -72,6 +75,8 @@ pub fn Night.new(plan: Frozen<Plan>) -> Night {
 // The minutes from the start of the night until dawn.
 pub fn Night.dawn(self) -> Int {
   claim result == least_time(@plan.hotel, opening(@plan.hotel)) + 30
+  claim never panics
+  claim terminates
 
   @plan.target() + grace
 }
@@ -93,6 +98,9 @@ pub fn Night.ending(self) -> Ending? {
   // A lost night is put down to the right cause. Running out of cards comes before the dawn.
   claim (result is some(:stranded)) == @position.is_stranded()
   claim (result is some(:too_late)) == (not @position.is_stranded() and @spent >= @dawn())
+
+  claim never panics
+  claim terminates
 
   if @position.is_stranded() { return Ending.stranded }
   if @spent >= @dawn() { return Ending.too_late }
@@ -123,6 +131,9 @@ pub fn Night.prospects(self, floor: Floor) -> List<Trip> {
       and result[1].outcome == :died
       and result[1].minutes == ride + hotel.per_floor * floor + hotel.per_return
   }
+
+  claim never panics
+  claim terminates
 
   if not @can_test(floor) { return [] }
   Outcome.all.map(outcome => Trip(@plan.hotel, @position, floor, outcome))
@@ -188,6 +199,9 @@ pub fn Night.name_limit(edit self, floor: Floor) -> Bool {
 // The night in which these floors are tested, and then this limit is named. Any step that the rules
 // refuse is left out, so that a saved night can't break them.
 pub fn replay(plan: Frozen<Plan>, floors: [Floor], named: Floor? = none) -> Night {
+  claim never panics
+  claim terminates
+
   var night = Night(plan)
   for floor in floors { _ = night.try_card(floor) }
   if named is some(floor) { _ = night.name_limit(floor) }

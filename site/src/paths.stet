@@ -11,6 +11,9 @@ pub data Stop { key floor: Floor, minute: Int, outcome: Outcome }
 pub data Path { stops: List<Stop>, minutes: Int }
 
 pub fn path_of(hotel: Hotel, trips: [Trip]) -> Path {
+  claim never panics
+  claim terminates
+
   var stops = List<Stop>(), minutes = 0
   for trip in trips {
     arrival = minutes + hotel.trip_minutes(trip.from.porter, trip.floor)
@@ -23,6 +26,9 @@ pub fn path_of(hotel: Hotel, trips: [Trip]) -> Path {
 
 // The best strategy's path for each limit, from 0 up. Together they make its tree.
 pub fn best_paths(night: Night) -> List<Path> {
+  claim never panics
+  claim terminates
+
   hotel = night.plan.hotel
   var paths = List<Path>()
   for limit in 0..=hotel.floors { paths.push(path_of(hotel, strategy.route(night, limit))) }
@@ -34,6 +40,9 @@ pub data Fork { key floor: Floor, minute: Int, parent: Stop? }
 
 // The paths share their beginnings, and each floor is tested at just one place in the tree.
 pub fn forks(paths: [Path]) -> List<Fork> {
+  claim never panics
+  claim terminates
+
   var found = Map<Int, Fork>()
   for path in paths {
     var parent: Stop? = none

@@ -47,6 +47,8 @@ spec fn is_right_below(hotel: Hotel, times: [Int], end: Int) -> Bool {
 
 pub fn Plan.new(hotel: Hotel) -> Plan {
   claim result.hotel == hotel
+  claim never panics
+  claim terminates
 
   var times = List<Int>()
   for index in 0..slots_up_to(hotel.floors) {

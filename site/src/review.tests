@@ -1,5 +1,6 @@
 import test_tabs { BrowserTab, css, open_tab }
-import ./helpers { perfect_route, ride_to }
+import ./helpers { figures, perfect_route, ride_to, save_night }
+import ./hotel { Height, Hotel, Spares }
 
 with test_tabs
 
@@ -131,4 +132,53 @@ test "the tree stays still while routes of different lengths are traced" {
   short = tab.bounding_box(css(".tracer")).height
   tab.type("Limit to trace", "If the limit is 30")
   expect tab.count(css(".steps li")) == 31 and tab.bounding_box(css(".tracer")).height == short
+}
+
+fn free_hotel(floors: Height, cards: Spares) -> Hotel {
+  Hotel { floors, cards, per_floor: 0, per_trip: 0, per_return: 0 }
+}
+
+fn slowest_hotel(floors: Height, cards: Spares) -> Hotel {
+  Hotel { floors, cards, per_floor: 3, per_trip: 60, per_return: 60 }
+}
+
+test "the most extreme hotels can be won, and their reviews are drawn whole" {
+  set_time_limit(3m)
+
+  // Each row is a hotel, a best route, its limit and the target, which came from a separate search.
+  nights: List<(Hotel, List<Int>, Text, Int)> = [
+    (free_hotel(4, 1), [1], "the lobby", 0),
+    (free_hotel(4, 4), [1], "the lobby", 0),
+    (free_hotel(40, 1), [1], "the lobby", 0),
+    (free_hotel(40, 4), [20, 10, 5, 1], "the lobby", 0),
+    (slowest_hotel(4, 1), [1, 2, 3, 4], "floor 3", 324),
+    (slowest_hotel(4, 4), [2, 3, 4], "floor 3", 264),
+    (slowest_hotel(40, 1), List.filled_by(40, index => index + 1), "floor 39", 2700),
+    (slowest_hotel(40, 4), [22, 29, 24, 25, 26, 27, 28], "floor 27", 882),
+  ]
+
+  tab = open_tab("/")
+  for (hotel, route, limit, target) in nights {
+    save_night(tab, hotel, route)
+    tab.click("Name {limit} as the limit")
+    expect figures(tab) == ["{target} min", "{target} min", "{target + 30} min"]
+    expect tab.texts(css(".verdict h2")) == ["A perfect night"]
+    expect tab.count(css(".story")) == hotel.floors and tab.count(css(".fork")) == hotel.floors
+    expect tab.count(css(".leaf")) == hotel.floors + 1 and tab.count(css(".option")) == hotel.floors
+    expect tab.texts(css(".axis .target")) == ["target {target}"]
+    expect tab.texts(css(".stop")) == route.map(floor => "{floor}")
+    expect tab.attribute(css(".your-line"), "d") == tab.attribute(css(".trace"), "d")
+  }
+}
+
+test "a night that's lost in an extreme hotel is reviewed too" {
+  tab = open_tab("/")
+  save_night(tab, free_hotel(40, 1), [40])
+  expect column(tab, "lost") == ["the night"] and tab.count(css(".option .stranded")) == 39
+
+  // Three of the longest trips there are run past the dawn, at 912, so the tree makes room.
+  tab.resize(1280, 800)
+  save_night(tab, slowest_hotel(40, 4), [40, 39, 38])
+  expect column(tab, "minutes") == ["360 min", "354 min", "348 min"]
+  expect (tab.attribute(css(".your-line"), "d") else "").ends_with("H602")
 }

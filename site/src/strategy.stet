@@ -11,6 +11,8 @@ pub fn next_floor(night: Night, position: Position) -> Floor {
   proved require position.can_test(position.highest) and position.highest <= night.plan.hotel.floors
   claim position.lowest < result <= position.reach()
   claim worst_time(night.plan.hotel, position, result) == least_time(night.plan.hotel, position)
+  claim never panics
+  claim terminates
 
   if night.trips.first_where(trip => trip.from == position) is some(trip)
       and choices.minutes_lost(night.plan.value, position, trip.floor) == 0 {
@@ -31,6 +33,9 @@ pub fn hint(night: Night) -> Floor? {
   }
 
   claim if result is some(floor) { is_lowest_best(night.plan.hotel, night.position, floor) }
+
+  claim never panics
+  claim terminates
 
   if not night.can_test(night.position.highest) { return none }
   choices.best_floor(night.plan.value, night.position)
@@ -60,6 +65,9 @@ pub fn route(night: Night, limit: Floor) -> List<Trip> {
       and trip.from.highest <= hotel.floors
       and trip.floor == next_floor(night, trip.from)
   }
+
+  claim never panics
+  claim terminates
 
   var trips = List<Trip>(), position = opening(night.plan.hotel)
   while not position.is_solved() {
