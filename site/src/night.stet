@@ -55,6 +55,10 @@ pub type Night {
   claim every trip in @trips {
     trip.outcome == worst_outcome(@plan.hotel, trip.from, trip.floor)
   }
+  // Each trip starts where the last one left the porter, and is charged at this hotel's prices.
+  claim is_walk(@plan.hotel, @trips) and @position == position_after(@plan.hotel, @trips)
+  // The floors alone decide the trips, so they're all that has to be saved.
+  claim @trips == played(@plan.hotel, @trips.map(trip => trip.floor))
   // Each trip rules out a limit, so a night can't go on for ever, and nor can its clock.
   claim @trips.size + @position.highest - @position.lowest <= @plan.hotel.floors
   claim 0 <= @spent <= longest_trip * @trips.size
@@ -62,6 +66,31 @@ pub type Night {
   claim @spent == @trips.sum(trip => trip.minutes)
   claim @position.is_stranded()
     or @spent + least_time(@plan.hotel, @position) >= least_time(@plan.hotel, opening(@plan.hotel))
+
+pub spec fn position_after(hotel: Hotel, trips: [Trip]) -> Position {
+  last = trips.last() else return opening(hotel)
+  last.to()
+}
+
+pub spec fn is_walk(hotel: Hotel, trips: [Trip]) -> Bool {
+  every i, trip in trips {
+    trip.from == position_after(hotel, trips[..i])
+      and trip == Trip(hotel, trip.from, trip.floor, trip.outcome)
+  }
+}
+
+// The trips that are made when these floors are asked for in turn. One is passed over only if its
+// answer is known, the cards are gone, or dawn has come.
+pub spec fn played(hotel: Hotel, floors: [Floor]) -> [Trip] {
+  claim result.size <= floors.size
+
+  floor = floors.last() else return []
+  before = played(hotel, floors[..floors.size - 1])
+  from = position_after(hotel, before)
+  if not from.can_test(floor) { return before }
+  if before.sum(trip => trip.minutes) >= least_time(hotel, opening(hotel)) + grace { return before }
+  before + [Trip(hotel, from, floor, worst_outcome(hotel, from, floor))]
+}
 
 pub fn card_in_hand(hotel: Hotel, position: Position) -> Int { hotel.cards - position.cards + 1 }
 
@@ -117,7 +146,11 @@ pub fn Night.can_test(self, floor: Int) -> Bool {
   @ending() is none and @position.can_test(floor)
 }
 
-pub fn Night.can_name(self, floor: Int) -> Bool { @ending() is none and @position.allows(floor) }
+pub fn Night.can_name(self, floor: Int) -> Bool {
+  claim result == (@ending() is none and @position.lowest <= floor <= @position.highest)
+
+  @ending() is none and @position.allows(floor)
+}
 
 // The two ways that testing a floor could go. There are none if it can't be tested.
 pub fn Night.prospects(self, floor: Floor) -> List<Trip> {
@@ -147,7 +180,7 @@ pub fn Night.try_card(edit self, floor: Floor) -> Bool {
   claim if not result { identical(self, old self) }
   claim @plan.hotel == hotel and @named == old @named
   claim if result {
-    @trips.size == old @trips.size + 1 and @trips[..@trips.size - 1] == old @trips
+    @trips == old @trips + [Trip(hotel, from, floor, worst_outcome(hotel, from, floor))]
   }
 
   // The porter pays for the trip and its distance, and for the way back if the card dies.
@@ -199,11 +232,54 @@ pub fn Night.name_limit(edit self, floor: Floor) -> Bool {
 // The night in which these floors are tested, and then this limit is named. Any step that the rules
 // refuse is left out, so that a saved night can't break them.
 pub fn replay(plan: Frozen<Plan>, floors: [Floor], named: Floor? = none) -> Night {
+  claim result.plan.hotel == plan.hotel and result.trips == played(plan.hotel, floors)
+  claim (result.named is not none)
+    == (named is some(floor) and Night { ..result, named: none }.can_name(floor))
+  claim result.named is none or result.named == named
   claim never panics
   claim terminates
 
   var night = Night(plan)
-  for floor in floors { _ = night.try_card(floor) }
+  for at, floor in floors {
+    invariant night.plan.hotel == plan.hotel and night.named is none
+    invariant night.trips == played(plan.hotel, floors[..at])
+
+    prove floors[..at + 1][..at] == floors[..at]
+    _ = night.try_card(floor)
+  }
+
   if named is some(floor) { _ = night.name_limit(floor) }
   night
+}
+
+// Whatever is tested later, and whatever is named, the earlier answers stay as they were.
+pub proof fn answers_stand(plan: Frozen<Plan>, floors: [Floor], count: Size, named: Floor?) {
+  require count <= floors.size
+
+  spec before = replay(plan, floors[..count]).trips
+  spec after = replay(plan, floors, named: named).trips
+  claim before.size <= after.size and after[..before.size] == before
+
+  played_grows(plan.hotel, floors, count)
+}
+
+// Replaying the floors of a night's first trips gives just those trips. So the player gets the same
+// night back after a reload, and the same answers on going back.
+pub proof fn floors_bring_back(night: Night, count: Size) {
+  require count <= night.trips.size
+
+  spec floors = night.trips.map(trip => trip.floor)
+  claim replay(night.plan, floors[..count]).trips == night.trips[..count]
+
+  played_grows(night.plan.hotel, floors, count)
+}
+
+proof fn played_grows(hotel: Hotel, floors: [Floor], count: Size) {
+  require count <= floors.size
+
+  spec before = played(hotel, floors[..count])
+  spec after = played(hotel, floors)
+  claim 0 <= after.size - before.size <= floors.size - count and after[..before.size] == before
+
+  if count < floors.size { played_grows(hotel, floors[..floors.size - 1], count) }
 }

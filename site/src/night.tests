@@ -64,3 +64,12 @@ test "a trip costs what was shown for its outcome" (hotel: Hotel, floors: List<F
     expect night.spent == before + price
   }
 }
+
+// These answers came from a separate search. The deaths on floors 20 and 10 are ties.
+test "a night that was saved by an earlier version gets the same answers" {
+  hotel = Hotel { floors: 40, cards: 4, per_floor: 0, per_trip: 10, per_return: 0 }
+  night = replay(Frozen.of(Plan(hotel)), [20, 20, 10, 30, 3, 7, 5, 4], named: 3)
+  expect night.trips.map(trip => trip.floor) == [20, 10, 3, 7, 5]
+  expect night.trips.map(trip => trip.outcome) == [:died, :died, :survived, :died, :died]
+  expect night.ending() == Ending.stranded
+}

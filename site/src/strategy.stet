@@ -2,7 +2,7 @@
 import ./choices
 import ./hotel { Floor }
 import ./minimax { is_lowest_best, least_time, worst_time }
-import ./night { Night, Trip }
+import ./night { Night, Trip, position_after }
 import ./position { Outcome, Position, opening }
 
 // The floor that the best strategy tests here. Several may be equally good, and if the player chose
@@ -61,7 +61,7 @@ pub fn route(night: Night, limit: Floor) -> List<Trip> {
 
   // It doesn't peek at the limit. Each floor is chosen only from where the last trip left it.
   claim every i, trip in result {
-    trip.from == position_after(night, result[..i])
+    trip.from == position_after(hotel, result[..i])
       and trip.from.highest <= hotel.floors
       and trip.floor == next_floor(night, trip.from)
   }
@@ -74,7 +74,7 @@ pub fn route(night: Night, limit: Floor) -> List<Trip> {
     invariant position.allows(limit)
       and position.highest <= hotel.floors
       and not position.is_stranded()
-    invariant position == position_after(night, trips)
+    invariant position == position_after(hotel, trips)
     invariant position.cards == hotel.cards - trips.count(trip => trip.outcome == :died)
     invariant trips.sum(trip => trip.minutes) + least_time(hotel, position)
       <= least_time(hotel, opening(hotel))
@@ -89,9 +89,4 @@ pub fn route(night: Night, limit: Floor) -> List<Trip> {
   }
 
   trips
-}
-
-spec fn position_after(night: Night, trips: [Trip]) -> Position {
-  last = trips.last() else return opening(night.plan.hotel)
-  last.to()
 }
