@@ -1,7 +1,7 @@
 // One night's play, from the first trip until the limit is named or the night is lost.
 import ./choices
 import ./hotel { Floor, Hotel, longest_trip }
-import ./minimax { least_time, worst_outcome, worst_time }
+import ./minimax { is_best, least_time, worst_outcome, worst_time }
 import ./plan { Plan }
 import ./position { Outcome, Position, opening }
 
@@ -66,6 +66,10 @@ pub type Night {
   claim @spent == @trips.sum(trip => trip.minutes)
   claim @position.is_stranded()
     or @spent + least_time(@plan.hotel, @position) >= least_time(@plan.hotel, opening(@plan.hotel))
+  // A night that can still meet the target has tested nothing but best floors.
+  claim @position.is_stranded()
+    or @spent + least_time(@plan.hotel, @position) > least_time(@plan.hotel, opening(@plan.hotel))
+    or every trip in @trips { is_best(@plan.hotel, trip.from, trip.floor) }
 
 pub spec fn position_after(hotel: Hotel, trips: [Trip]) -> Position {
   last = trips.last() else return opening(hotel)

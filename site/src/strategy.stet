@@ -1,8 +1,8 @@
 // The best strategy, as the route that it takes for each limit that the hotel might have.
 import ./choices
-import ./hotel { Floor }
-import ./minimax { is_lowest_best, least_time, worst_time }
-import ./night { Night, Trip, position_after }
+import ./hotel { Floor, Hotel }
+import ./minimax { is_best, is_lowest_best, least_time, worst_time }
+import ./night { Night, Trip, is_walk, position_after }
 import ./position { Outcome, Position, opening }
 
 // The floor that the best strategy tests here. Several may be equally good, and if the player chose
@@ -11,9 +11,17 @@ pub fn next_floor(night: Night, position: Position) -> Floor {
   proved require position.can_test(position.highest) and position.highest <= night.plan.hotel.floors
   claim position.lowest < result <= position.reach()
   claim worst_time(night.plan.hotel, position, result) == least_time(night.plan.hotel, position)
+  spec hotel = night.plan.hotel
+  claim every trip in night.trips {
+    if trip.from == position and is_best(hotel, position, trip.floor) { result == trip.floor }
+  }
+
+  claim is_lowest_best(hotel, position, result)
+    or any trip in night.trips { trip.from == position and trip.floor == result }
   claim never panics
   claim terminates
 
+  proof walk_narrows(hotel, night.trips)
   if night.trips.first_where(trip => trip.from == position) is some(trip)
       and choices.minutes_lost(night.plan.value, position, trip.floor) == 0 {
     return trip.floor
@@ -59,13 +67,8 @@ pub fn route(night: Night, limit: Floor) -> List<Trip> {
 
   claim result.count(trip => trip.outcome == :died) <= hotel.cards
 
-  // It doesn't peek at the limit. Each floor is chosen only from where the last trip left it.
-  claim every i, trip in result {
-    trip.from == position_after(hotel, result[..i])
-      and trip.from.highest <= hotel.floors
-      and trip.floor == next_floor(night, trip.from)
-  }
-
+  // It doesn't peek at the limit.
+  claim is_route(night, result) and position_after(hotel, result).allows(limit)
   claim never panics
   claim terminates
 
@@ -74,6 +77,7 @@ pub fn route(night: Night, limit: Floor) -> List<Trip> {
     invariant position.allows(limit)
       and position.highest <= hotel.floors
       and not position.is_stranded()
+    invariant trips.size + position.highest - position.lowest <= hotel.floors
     invariant position == position_after(hotel, trips)
     invariant position.cards == hotel.cards - trips.count(trip => trip.outcome == :died)
     invariant trips.sum(trip => trip.minutes) + least_time(hotel, position)
@@ -89,4 +93,65 @@ pub fn route(night: Night, limit: Floor) -> List<Trip> {
   }
 
   trips
+}
+
+// These trips go on until one limit is left, and each floor is chosen only from where the last trip
+// left the porter.
+pub spec fn is_route(night: Night, trips: [Trip]) -> Bool {
+  hotel = night.plan.hotel
+  is_walk(hotel, trips) and position_after(hotel, trips).is_solved() and every trip in trips {
+    trip.from.highest <= hotel.floors and trip.floor == next_floor(night, trip.from)
+  }
+}
+
+// If two routes test the same floor, they get there by the same trips.
+pub proof fn one_place_for_each_floor(night: Night, a: [Trip], b: [Trip], i: Size, j: Size) {
+  require is_route(night, a), is_route(night, b)
+  require i < a.size, j < b.size, a[i].floor == b[j].floor
+  claim i == j and a[..i] == b[..j] and a[i].from == b[j].from
+
+  // They agree until one of them tests that floor, and the other can't test it twice.
+  walk_narrows(night.plan.hotel, a)
+  walk_narrows(night.plan.hotel, b)
+  routes_agree(night, a, b, a[i].floor, min(i, j))
+}
+
+// A night that finds the limit within the target is the best strategy's route to that limit.
+pub proof fn perfect_night_is_a_route(night: Night) {
+  require night.position.is_solved(), night.spent <= night.plan.target()
+
+  spec limit = night.position.lowest
+  claim route(night, limit) == night.trips
+
+  best = route(night, limit)
+  walk_narrows(night.plan.hotel, night.trips)
+  walk_narrows(night.plan.hotel, best)
+  prove is_route(night, night.trips)
+  routes_agree(night, night.trips, best, limit, min(night.trips.size, best.size))
+}
+
+// Two routes are the same for as long as some limit fits both.
+proof fn routes_agree(night: Night, a: [Trip], b: [Trip], limit: Floor, count: Size) {
+  require is_route(night, a), is_route(night, b), count <= a.size, count <= b.size
+  require position_after(night.plan.hotel, a[..count]).allows(limit)
+  require position_after(night.plan.hotel, b[..count]).allows(limit)
+  claim a[..count] == b[..count]
+
+  if count > 0 { routes_agree(night, a, b, limit, count - 1) }
+}
+
+// Every trip starts among the limits that each earlier one left.
+proof fn walk_narrows(hotel: Hotel, trips: [Trip]) {
+  require is_walk(hotel, trips)
+  claim every later in 0..trips.size {
+    every earlier in 0..later { is_within(trips[later].from, trips[earlier].to()) }
+  }
+
+  claim every trip in trips { is_within(position_after(hotel, trips), trip.to()) }
+
+  if trips.size > 0 { walk_narrows(hotel, trips[..trips.size - 1]) }
+}
+
+spec fn is_within(inner: Position, outer: Position) -> Bool {
+  outer.lowest <= inner.lowest and inner.highest <= outer.highest
 }

@@ -35,3 +35,15 @@ test "of two equally good floors, the hint is the lower" {
   expect choices.minutes_lost(night.plan.value, night.position, 4) == 0
   expect hint(night) == 3
 }
+
+test "any perfect night is a route" (hotel: Hotel, pick: u8) {
+  var night = Night(Frozen.of(Plan(hotel)))
+  while not night.position.is_solved() {
+    at = copy night.position
+    open = List.filled_by(at.highest - at.lowest, index => Floor(at.lowest + 1 + index))
+    best = open.filter(floor => choices.minutes_lost(night.plan.value, at, floor) == 0)
+    expect night.try_card(best[Int(pick) % best.size])
+  }
+
+  expect route(night, night.position.lowest) == night.trips
+}
