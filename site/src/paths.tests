@@ -8,8 +8,8 @@ test "a stop is timed when the card is tried, and the way down comes after it" {
   expect path.minutes == 155 + 31
 }
 
-test "every path runs along the tree's branches" (hotel: Hotel) {
-  paths = best_paths(replay(Frozen.of(Plan(hotel)), []))
+test "every path runs along the tree's branches" (hotel: Hotel, played: List<Floor>) {
+  paths = best_paths(replay(Frozen.of(Plan(hotel)), played))
   tree = forks(paths)
   expect tree.size == hotel.floors and tree.count(fork => fork.parent is none) == 1
   for path in paths {
