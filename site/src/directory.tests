@@ -1,5 +1,6 @@
 import test_tabs { BrowserTab, css, open_tab }
-import ./helpers { figures, perfect_route, ride_to }
+import ./catalog { Venue }
+import ./helpers { figures, perfect_route, ride_to, save_night }
 
 with test_tabs
 
@@ -70,4 +71,41 @@ test "a hotel keeps the most stars that were earned in it" {
   tab.reload()
   expect stars_shown(tab, "The Grand") == "3 of 3 stars"
   expect stars_shown(tab, "The Annex") == "0 of 3 stars"
+}
+
+test "stars don't fall when nothing can be saved" {
+  set_time_limit(2m)
+  tab = open_tab("/")
+  tab.set_storage_full(true)
+  ride_to(tab, perfect_route)
+  tab.click("Name floor 20 as the limit")
+  expect stars_shown(tab, "The Grand") == "3 of 3 stars"
+  tab.click("Try again")
+  ride_to(tab, [10, 20, 14, 11, 12, 13])
+  tab.click("Name floor 12 as the limit")
+  expect stars_shown(tab, "The Grand") == "3 of 3 stars"
+}
+
+test "stars that two tabs earn are added to those that were saved before" {
+  set_time_limit(2m)
+  (first, second) = (open_tab("/"), open_tab("/"))
+  first.store(:local, "records", `{"stars": {"spire": 2, "grand": 1}}`)
+  save_night(first, Venue.grand.hotel(), perfect_route)
+  first.click("Name floor 20 as the limit")
+  save_night(second, Venue.annex.hotel(), [7, 10, 8, 9])
+  second.click("Name floor 8 as the limit")
+  for tab in [first, second] {
+    tab.click("Hotels")
+    expect tab.count(css(".venue .earned")) == 3 + 3 + 2
+  }
+
+  expect first.stored(:local, "records") == `{"stars":{"spire":2,"grand":3,"annex":3}}`
+}
+
+test "a night that earns nothing leaves the saved stars alone, even if they can't be read" {
+  tab = open_tab("/")
+  tab.store(:local, "records", `{"stars": "from a later version"}`)
+  tab.click("Guess 15")
+  tab.click("Guess anyway")
+  expect tab.stored(:local, "records") == `{"stars": "from a later version"}`
 }

@@ -83,7 +83,7 @@ pub action name_limit() {
   if @moves.value != asked_about { return }
   @moves.set(Moves { ..asked_about, named: floor })
   if @position.is_solved() { sound.fanfare() }
-  if not @is_practice { records.note(@night) }
+  records.note(@night, @is_practice)
 }
 
 fn confirm_guess() -> Bool {

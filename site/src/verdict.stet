@@ -8,12 +8,12 @@ import ./stars { Stars }
 import ./words
 
 pub view Verdict(night: Night, ending: Ending) {
+  earned = rating.earned(night, session.is_practice)
+
   <section class="verdict" id="verdict" tabindex="-1" autofocus aria-label="How the night ended">
     <header>
       <h2>{headline(night, ending)}</h2>
-      if ending is :found(_) and not session.is_practice {
-        <Stars count={rating.stars(night.spent, night.plan.target())}/>
-      }
+      if earned > 0 { <Stars count={earned}/> }
     </header>
     <p>{explanation(night, ending)}</p>
     if ending is :found(_) and session.is_practice {
