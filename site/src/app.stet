@@ -6,6 +6,7 @@ import ./directory { Directory }
 import ./help { Help }
 import ./hotel { Hotel }
 import ./keys
+import ./records
 import ./review { Review }
 import ./session
 import ./sky { Sky }
@@ -14,6 +15,9 @@ import ./status { Status }
 import ./tower { Tower }
 import ./verdict { Verdict }
 import ./words
+
+// Only these may save anything, so no handler can get round the rules on practice and stars.
+claim never uses Storage.set except [session.save, records.note, sound.toggle]
 
 type Sheet = hotels | rules
 

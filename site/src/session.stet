@@ -1,14 +1,13 @@
 // The night that's being played. Only the player's moves are saved, and the rules replay them.
-import json { Json }
 import storage
 import widgets/dialog
 import ./catalog { Venue }
 import ./hotel { Floor, Hotel }
+import ./moves { Moves, rewound }
 import ./night { replay }
 import ./plan { Plan }
 import ./records
 import ./sound
-import ./strategy
 import ./words
 
 // The elevator's transition in tower.css has to fit in this.
@@ -17,18 +16,7 @@ const ride_time = 900ms
 // A dead card is left in the door for a moment, before the porter carries it down.
 const mourning_time = 600ms
 
-// A night becomes practice once the player takes a hint or goes back, and then earns no stars.
-data Moves {
-  hotel: Hotel,
-  floors: List<Floor> = [],
-  named: Floor? = none,
-  is_practice: Bool = false,
-}
-
-Moves is Json
-
-live moves =
-  storage.slot("night", Moves { hotel: Venue.grand.hotel() }, on.outside_change: settle())
+live moves = storage.slot("night", Moves(Venue.grand.hotel()), on.outside_change: settle())
 
 pub live hotel = @moves.value.hotel
 live plan = Frozen.of(Plan(@hotel))
@@ -46,6 +34,7 @@ pub live chosen: Floor = (@wanted else (@position.lowest + @position.reach() + 1
 
 // The floor that the player was last advised to test, until they make their next trip.
 pub var advice: Floor? = none
+tested claim @advice is none or @is_practice
 
 // The floor that the elevator is on its way to, or waiting at.
 var destination: Floor? = none
@@ -63,7 +52,7 @@ pub action ride() {
   if not @night.can_test(floor) { return }
   @destination = floor
   await sleep(ride_time)
-  @moves.set(Moves { ..@moves.value, floors: tested_floors() + [floor] })
+  save(@moves.value.with_trip(@night, floor))
   (@wanted, @advice) = (none, none)
   outcome = @night.trips.last()?.outcome else panic("the trip was allowed")
   sound.beep(outcome)
@@ -81,7 +70,7 @@ pub action name_limit() {
 
   // Another tab may have played on while the question was open.
   if @moves.value != asked_about { return }
-  @moves.set(Moves { ..asked_about, named: floor })
+  save(asked_about.with_name(floor))
   if @position.is_solved() { sound.fanfare() }
   records.note(@night, @is_practice)
 }
@@ -97,26 +86,31 @@ fn confirm_guess() -> Bool {
 }
 
 pub fn take_hint() {
+  claim after Moves.with_hint(_, _) returned some((_, hinted)) { save(hinted) called }
+
   if @is_riding { return }
-  floor = strategy.hint(@night) else return
-  @moves.set(Moves { ..@moves.value, is_practice: true })
+  (floor, hinted) = @moves.value.with_hint(@night) else return
+  save(hinted)
   (@wanted, @advice) = (floor, floor)
 }
 
 // Goes back to just before a trip, which is counted from 1.
 pub fn rewind_to(trip_number: Int) {
-  var floors = tested_floors()
-  floors.truncate(trip_number - 1)
   settle()
-  @moves.set(Moves { hotel: @hotel, floors, is_practice: not floors.is_empty() })
+  save(rewound(@night, trip_number - 1))
 }
 
 pub fn start(next: Hotel) {
   settle()
-  @moves.set(Moves { hotel: next })
+  save(Moves(next))
 }
 
-fn tested_floors() -> List<Floor> { @night.trips.map(trip => trip.floor) }
+// Practice ends only with a fresh night.
+fn save(next: Moves) {
+  proved require next.is_practice or not @moves.value.is_practice or next == Moves(next.hotel)
+
+  @moves.set(next)
+}
 
 // A ride or a choice that was meant for one position mustn't carry over to another.
 fn settle() {

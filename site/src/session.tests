@@ -1,5 +1,6 @@
 import test_tabs { css, open_tab, wait }
-import ./helpers { figures, ride_to }
+import ./catalog { Venue }
+import ./helpers { figures, perfect_route, ride_to, save_night }
 
 with test_tabs
 
@@ -49,4 +50,42 @@ test "going back to the first trip is a fresh night" {
   tab.click("Trip 1")
   tab.click("Play again from trip 1")
   expect figures(tab)[0] == "0 min" and tab.texts(css(".venue-name")) == ["The Grand"]
+}
+
+test "a night that's won after going back earns no stars" {
+  set_time_limit(2m)
+  tab = open_tab("/")
+  save_night(tab, Venue.grand.hotel(), perfect_route[..5])
+  tab.click("Guess 21")
+  tab.click("Guess anyway")
+  tab.click("Trip 5")
+  tab.click("Play again from trip 5")
+  ride_to(tab, perfect_route[4..])
+  tab.click("Name floor 20 as the limit")
+  expect tab.texts(css(".verdict h2")) == ["A perfect night"] and tab.count(css(".rating")) == 0
+  expect tab.stored(:local, "records") is none
+}
+
+test "a hint in one tab makes the night practice in the other, even during its ride" {
+  set_time_limit(2m)
+  (first, second) = (open_tab("/"), open_tab("/"))
+  save_night(first, Venue.grand.hotel(), perfect_route[..5])
+  second.reload()
+  first.click("Test floor 21")
+  wait(300ms)
+  second.click("Hint")
+  wait(2s)
+  ride_to(first, [21])
+  first.click("Name floor 20 as the limit")
+  expect first.texts(css(".venue-name")) == ["The Grand · practice"]
+  expect first.count(css(".rating")) == 0 and first.stored(:local, "records") is none
+}
+
+test "a hint isn't left on show when another tab starts a night that counts" {
+  (first, second) = (open_tab("/"), open_tab("/"))
+  first.click("Hint")
+  expect first.has_text(css(".narration"), "day porter")
+  second.click("Start over")
+  expect not first.has_text(css(".narration"), "day porter")
+  expect first.texts(css(".venue-name")) == ["The Grand"] and first.is_visible("Test floor 15")
 }

@@ -1,0 +1,71 @@
+// All that's saved of a night, and each way in which the player can change it.
+import json { Json }
+import ./hotel { Floor, Hotel }
+import ./night { Night, floors_bring_back, played }
+import ./strategy
+
+// A night becomes practice once the player takes a hint or goes back, and then earns no stars.
+pub type Moves {
+  pub readonly hotel: Hotel,
+  pub readonly floors: List<Floor> = [],
+  pub readonly named: Floor? = none,
+  pub readonly is_practice: Bool = false,
+}
+
+pub Moves is Json
+
+pub fn Moves.new(hotel: Hotel) -> Moves {
+  claim result == Moves { hotel, floors: [], named: none, is_practice: false }
+
+  Moves { hotel }
+}
+
+// Adds a trip to `night`, which is what these moves have led to.
+pub fn Moves.with_trip(self, night: Night, floor: Floor) -> Moves {
+  claim result == Moves { ..self, floors: result.floors }
+  claim result.floors == night.trips.map(trip => trip.floor) + [floor]
+
+  // When it's replayed, the earlier trips are as they were, and this is one of the two offered.
+  claim if night.can_test(floor) {
+    trips = played(night.plan.hotel, result.floors)
+    trips == night.trips + [night.prospects(floor)[0]]
+      or trips == night.trips + [night.prospects(floor)[1]]
+  }
+
+  claim never panics
+  claim terminates
+
+  Moves { ..self, floors: tested_floors(night) + [floor] }
+}
+
+pub fn Moves.with_name(self, floor: Floor) -> Moves { Moves { ..self, named: floor } }
+
+// The floor to test next, and the moves as they are once the player has been told it.
+pub fn Moves.with_hint(self, night: Night) -> (Floor, Moves)? {
+  claim (result is none) == (strategy.hint(night) is none)
+  claim if result is some((floor, moves)) {
+    strategy.hint(night) == floor and moves == Moves { ..self, is_practice: true }
+  }
+
+  claim never panics
+  claim terminates
+
+  (try strategy.hint(night), Moves { ..self, is_practice: true })
+}
+
+// Goes back to when `night` had only this many trips. With none, it's a fresh night.
+pub fn rewound(night: Night, kept: Size) -> Moves {
+  spec count = min(kept, night.trips.size)
+  claim result.hotel == night.plan.hotel and result.named is none
+  claim played(result.hotel, result.floors) == night.trips[..count]
+  claim result.is_practice == (count > 0) and result.floors.size == count
+  claim never panics
+  claim terminates
+
+  var floors = tested_floors(night)
+  floors.truncate(kept)
+  proof floors_bring_back(night, count)
+  Moves { hotel: night.plan.hotel, floors, is_practice: not floors.is_empty() }
+}
+
+fn tested_floors(night: Night) -> List<Floor> { night.trips.map(trip => trip.floor) }
