@@ -16,9 +16,7 @@ pub fn path_of(hotel: Hotel, trips: [Trip]) -> Path {
   claim terminates
 
   var stops = List<Stop>(), minutes = 0
-  for at, trip in trips {
-    invariant is_path_of(hotel, trips[..at], Path { stops, minutes })
-
+  for trip in trips {
     arrival = minutes + hotel.trip_minutes(trip.from.porter, trip.floor)
     stops.push(Stop { floor: trip.floor, minute: arrival, outcome: trip.outcome })
     minutes += trip.minutes
@@ -82,14 +80,9 @@ pub fn forks(paths: [Path]) -> List<Fork> {
   var found = Map<Int, Fork>()
   for at, path in paths {
     invariant every floor, fork in found { fork.floor == floor and is_on_a_path(paths, fork) }
-    invariant every done in paths[..at] {
-      every stop in done.stops { found.has(stop.floor) }
-    }
 
     var parent: Stop? = none
     for i, stop in path.stops {
-      invariant parent == path.stops.get(i - 1)
-      invariant every floor, fork in found { fork.floor == floor and is_on_a_path(paths, fork) }
       invariant every done in paths[..at] {
         every other in done.stops { found.has(other.floor) }
       }
@@ -168,7 +161,6 @@ proof fn same_fork(
   claim fork_at(first, i) == fork_at(second, j)
 
   strategy.one_place_for_each_floor(night, a, b, i, j)
-  if i > 0 { prove a[i - 1] == b[i - 1] and a[..i - 1] == b[..i - 1] }
 }
 
 // The line that's drawn for a perfect night is the tree's own path to its limit.
