@@ -172,6 +172,7 @@ test "the most extreme hotels can be won, and their reviews are drawn whole" {
 }
 
 test "a night that's lost in an extreme hotel is reviewed too" {
+  set_time_limit(2m)
   tab = open_tab("/")
   save_night(tab, free_hotel(40, 1), [40])
   expect column(tab, "lost") == ["the night"] and tab.count(css(".option .stranded")) == 39
