@@ -17,8 +17,14 @@ pub fn ride_to(tab: BrowserTab, floors: [Int]) {
 // The minutes spent, the target and dawn.
 pub fn figures(tab: BrowserTab) -> List<Text> { tab.texts(css(".status-board dd")) }
 
-// Saves a night in which these floors have been tested, as another tab would.
-pub fn save_night(tab: BrowserTab, hotel: Hotel, floors: [Int]) {
-  tested = floors.map(floor => "{floor}").join(", ")
-  tab.store(:local, "night", "\{\"hotel\": {json.encode(hotel)}, \"floors\": [{tested}]}")
+// A night in which these floors have been tested, as it's kept in the browser.
+pub fn night_text(hotel: Hotel, floors: [Int], named: Int? = none, is_practice: Bool = false) -> Text {
+  tested = floors.map(floor => "{floor}").join(",")
+  name = if named is some(floor) { "\"named\":{floor}," } else { "" }
+  "\{\"hotel\":{json.encode(hotel)},\"floors\":[{tested}],{name}\"is_practice\":{is_practice}}"
+}
+
+// Saves such a night, as another tab would.
+pub fn save_night(tab: BrowserTab, hotel: Hotel, floors: [Int], named: Int? = none) {
+  tab.store(:local, "night", night_text(hotel, floors, named: named))
 }

@@ -1,6 +1,6 @@
 import test_tabs { css, open_tab, wait }
 import ./catalog { Venue }
-import ./helpers { figures, perfect_route, ride_to, save_night }
+import ./helpers { figures, night_text, perfect_route, ride_to, save_night }
 
 with test_tabs
 
@@ -88,4 +88,18 @@ test "a hint isn't left on show when another tab starts a night that counts" {
   second.click("Start over")
   expect not first.has_text(css(".narration"), "day porter")
   expect first.texts(css(".venue-name")) == ["The Grand"] and first.is_visible("Test floor 15")
+}
+
+test "a tab that hasn't heard of a dead card or a hint doesn't undo them" {
+  tab = open_tab("/")
+  ride_to(tab, [16])
+  elsewhere = night_text(Venue.grand.hotel(), [16, 22], is_practice: true)
+  tab.store(:local, "night", elsewhere, is_heard: false)
+  ride_to(tab, [20])
+  expect tab.texts(css(".key-card.dead")) == ["1"] and tab.texts(css(".piece")) == ["16", "22"]
+  expect tab.texts(css(".venue-name")) == ["The Grand · practice"]
+
+  // It has caught up, and can play on.
+  ride_to(tab, [18])
+  expect tab.texts(css(".piece")) == ["16", "22", "18"]
 }
