@@ -1,4 +1,4 @@
-import test_tabs { css, open_tab, wait }
+import test_tabs { BrowserTab, css, open_tab, wait }
 import ./catalog { Venue }
 import ./helpers { figures, night_text, perfect_route, ride_to, save_night }
 
@@ -102,4 +102,46 @@ test "a tab that hasn't heard of a dead card or a hint doesn't undo them" {
   // It has caught up, and can play on.
   ride_to(tab, [18])
   expect tab.texts(css(".piece")) == ["16", "22", "18"]
+}
+
+type Move = ride | hint | guess | name | go_back
+
+// Opens a night in which this move can be made.
+fn ready_for(move: Move) -> BrowserTab {
+  tab = open_tab("/")
+  floors = match move {
+    :ride | :hint | :guess => [16]
+    :name => copy perfect_route
+    :go_back => [30, 29, 5]
+  }
+
+  save_night(tab, Venue.grand.hotel(), floors)
+  tab
+}
+
+fn make(tab: BrowserTab, move: Move) {
+  match move {
+    :ride => ride_to(tab, [20])
+    :hint => tab.click("Hint")
+    :guess => {
+      tab.click("Guess 23")
+      tab.click("Guess anyway")
+    }
+    :name => tab.click("Name floor 20 as the limit")
+    :go_back => tab.click("Play again from trip 3")
+  }
+}
+
+test "a move in a tab that's behind changes nothing, and the tab catches up" {
+  set_time_limit(2m)
+  move = each(Move.all)
+  tab = ready_for(move)
+  elsewhere = night_text(Venue.annex.hotel(), [7, 10])
+  tab.store(:local, "night", elsewhere, is_heard: false)
+  make(tab, move)
+  expect tab.stored(:local, "night") == elsewhere and tab.stored(:local, "records") is none
+
+  shown = tab.screen()
+  tab.reload()
+  expect shown == tab.screen()
 }
