@@ -19,6 +19,11 @@ import ./words
 // Only these may save anything, so no handler can get round the rules on practice and stars.
 claim never uses Storage.set except [session.save, records.note, sound.toggle]
 
+// A hint is shown only once the night has been saved as practice.
+claim before session.advise(_) {
+  any session.save(next) returned true { next.is_practice }
+}
+
 type Sheet = hotels | rules
 
 view Page() {

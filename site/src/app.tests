@@ -118,11 +118,25 @@ test "the game goes on when nothing can be saved" {
   expect figures(tab)[0] == "94 min"
 }
 
+test "the game goes on when storage fills up in the middle of a night" {
+  tab = open_tab("/")
+  ride_to(tab, [16])
+  tab.set_storage_full(true)
+  ride_to(tab, [22, 18])
+  tab.set_storage_full(false)
+  ride_to(tab, [19])
+  tab.reload()
+  expect tab.texts(css(".piece")) == ["16", "22", "18", "19"]
+}
+
 test "a saved night that makes no sense is dropped" {
   tab = open_tab("/")
   tab.store(:local, "night", `{"hotel": {"floors": 900}, "floors": [99]}`)
   tab.reload()
   expect figures(tab) == ["0 min", "226 min", "256 min"]
+  ride_to(tab, [16])
+  tab.reload()
+  expect figures(tab)[0] == "36 min"
 }
 
 test "the whole game fits a small phone, and nothing in the review is cut off" {

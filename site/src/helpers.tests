@@ -18,7 +18,12 @@ pub fn ride_to(tab: BrowserTab, floors: [Int]) {
 pub fn figures(tab: BrowserTab) -> List<Text> { tab.texts(css(".status-board dd")) }
 
 // A night in which these floors have been tested, as it's kept in the browser.
-pub fn night_text(hotel: Hotel, floors: [Int], named: Int? = none, is_practice: Bool = false) -> Text {
+pub fn night_text(
+  hotel: Hotel,
+  floors: [Int],
+  named: Int? = none,
+  is_practice: Bool = false,
+) -> Text {
   tested = floors.map(floor => "{floor}").join(",")
   name = if named is some(floor) { "\"named\":{floor}," } else { "" }
   "\{\"hotel\":{json.encode(hotel)},\"floors\":[{tested}],{name}\"is_practice\":{is_practice}}"

@@ -4,7 +4,7 @@ import ./session
 
 pub type Shortcut = up | down | ride | name | hint
 
-pub const commands: List<Command<Shortcut>> = [
+pub live commands: List<Command<Shortcut>> = [
   Command { id: Shortcut.up, label: "One floor up", keys: "up" },
   Command { id: Shortcut.down, label: "One floor down", keys: "down" },
   Command { id: Shortcut.ride, label: "Test the floor", keys: "t" },
@@ -17,7 +17,7 @@ var listener = shortcuts.Listener()
 pub fn press(event: KeyEvent) {
   // After the night, the arrows are left to scroll the review.
   if session.is_over { return }
-  shortcut = @listener.press(event, commands) else return
+  shortcut = @listener.press(event, @commands) else return
   match shortcut {
     :up => session.choose(session.chosen + 1)
     :down => session.choose(session.chosen - 1)

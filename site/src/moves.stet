@@ -20,6 +20,21 @@ pub fn Moves.new(hotel: Hotel) -> Moves {
   Moves { hotel }
 }
 
+// Saves `next`, which was made from `seen`, over these moves. Returns false if another tab has
+// changed them since. A fresh night depends on nothing that was seen, so it's always saved.
+pub fn Moves.accept(edit self, seen: Moves, next: Moves) -> Bool {
+  proved require next.is_practice or not seen.is_practice or next == Moves(next.hotel)
+  claim result == (old self == seen or next == Moves(next.hotel))
+  claim self == if result { next } else { old self }
+
+  // Whichever tab made a night practice, only a fresh night ends that.
+  claim if old @is_practice { @is_practice or self == Moves(@hotel) }
+
+  if self != seen and next != Moves(next.hotel) { return false }
+  self = next
+  true
+}
+
 // Adds a trip to `night`, which is what these moves have led to.
 pub fn Moves.with_trip(self, night: Night, floor: Floor) -> Moves {
   claim result == Moves { ..self, floors: result.floors }

@@ -52,7 +52,7 @@ pub action ride() {
   if not @night.can_test(floor) { return }
   @destination = floor
   await sleep(ride_time)
-  save(@moves.value.with_trip(@night, floor))
+  if not save(@moves.value.with_trip(@night, floor)) { return }
   (@wanted, @advice) = (none, none)
   outcome = @night.trips.last()?.outcome else panic("the trip was allowed")
   sound.beep(outcome)
@@ -69,8 +69,7 @@ pub action name_limit() {
   if not @position.is_solved() and (@is_riding or not await confirm_guess()) { return }
 
   // Another tab may have played on while the question was open.
-  if @moves.value != asked_about { return }
-  save(asked_about.with_name(floor))
+  if @moves.value != asked_about or not save(asked_about.with_name(floor)) { return }
   if @position.is_solved() { sound.fanfare() }
   records.note(@night, @is_practice)
 }
@@ -86,30 +85,31 @@ fn confirm_guess() -> Bool {
 }
 
 pub fn take_hint() {
-  claim after Moves.with_hint(_, _) returned some((_, hinted)) { save(hinted) called }
-
   if @is_riding { return }
   (floor, hinted) = @moves.value.with_hint(@night) else return
-  save(hinted)
-  (@wanted, @advice) = (floor, floor)
+  if save(hinted) { advise(floor) }
 }
+
+fn advise(floor: Floor) { (@wanted, @advice) = (floor, floor) }
 
 // Goes back to just before a trip, which is counted from 1.
 pub fn rewind_to(trip_number: Int) {
   settle()
-  save(rewound(@night, trip_number - 1))
+  _ = save(rewound(@night, trip_number - 1))
 }
 
 pub fn start(next: Hotel) {
   settle()
-  save(Moves(next))
+  _ = save(Moves(next))
 }
 
-// Practice ends only with a fresh night.
-fn save(next: Moves) {
+// Practice ends only with a fresh night. Returns false if another tab has played on unheard, and
+// this one then shows that tab's night instead.
+fn save(next: Moves) -> Bool {
   proved require next.is_practice or not @moves.value.is_practice or next == Moves(next.hotel)
 
-  @moves.set(next)
+  seen = copy @moves.value
+  @moves.change(it => it.accept(seen, next))
 }
 
 // A ride or a choice that was meant for one position mustn't carry over to another.

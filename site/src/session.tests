@@ -145,3 +145,10 @@ test "a move in a tab that's behind changes nothing, and the tab catches up" {
   tab.reload()
   expect shown == tab.screen()
 }
+
+test "starting over works even in a tab that's behind" {
+  tab = open_tab("/")
+  tab.store(:local, "night", night_text(Venue.annex.hotel(), [7, 10]), is_heard: false)
+  tab.click("Start over")
+  expect tab.stored(:local, "night") == night_text(Venue.grand.hotel(), [])
+}
