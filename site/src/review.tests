@@ -1,4 +1,5 @@
 import test_tabs { BrowserTab, css, open_tab }
+import ./catalog { Venue }
 import ./helpers { figures, perfect_route, ride_to, save_night }
 import ./hotel { Height, Hotel, Spares }
 
@@ -182,4 +183,16 @@ test "a night that's lost in an extreme hotel is reviewed too" {
   save_night(tab, slowest_hotel(40, 4), [40, 39, 38])
   expect column(tab, "minutes") == ["360 min", "354 min", "348 min"]
   expect (tab.attribute(css(".your-line"), "d") else "").ends_with("H602")
+}
+
+test "the review starts afresh when another tab's night took just as long" {
+  tab = open_tab("/")
+  save_night(tab, Venue.interview.hotel(), [1, 2], named: 5)
+  tab.type("Limit to trace", "If the limit is 35")
+  tab.click("Trip 2")
+
+  hotel = Hotel { floors: 10, cards: 2, per_floor: 0, per_trip: 60, per_return: 0 }
+  save_night(tab, hotel, [1], named: 5)
+  expect tab.texts(css(".lesson h3")) == ["Trip 1: why floor 4?"]
+  expect tab.texts(css(".leaf.traced .limit")) == ["limit 1"]
 }
