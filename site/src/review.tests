@@ -196,3 +196,28 @@ test "the review starts afresh when another tab's night took just as long" {
   expect tab.texts(css(".lesson h3")) == ["Trip 1: why floor 4?"]
   expect tab.texts(css(".leaf.traced .limit")) == ["limit 1"]
 }
+
+test "whichever night came before, a review opens as it would after a reload" {
+  set_time_limit(3m)
+
+  // These all take an hour. Each differs from the one before in its hotel, its route or both.
+  var nights = List<(Hotel, List<Int>)>()
+  for floors in [40, 6] {
+    for route in [[1, 2, 3][..], [1, 2][..], [2, 3][..], [1][..]] {
+      hotel = Hotel { floors, cards: 2, per_floor: 0, per_trip: 60 / route.size, per_return: 0 }
+      nights.push((hotel, copy route))
+    }
+  }
+
+  tab = open_tab("/")
+  for (hotel, route) in nights {
+    save_night(tab, hotel, route, named: 4)
+    expect figures(tab)[0] == "60 min"
+    shown = tab.screen()
+    tab.reload()
+    expect shown == tab.screen()
+
+    tab.type("Limit to trace", "If the limit is {hotel.floors}")
+    tab.click("Trip {route.size}")
+  }
+}
