@@ -51,7 +51,7 @@ view Page() {
       <Tariff/>
     </div>
     if session.is_over {
-      <Review night={session.night} key={session.night.spent}/>
+      <Review night={session.night} key={(session.hotel, session.night.trips)}/>
     }
     if @sheet == :rules { <Help hotel={session.hotel} on.close={@sheet = none}/> }
     if @sheet == :hotels {
