@@ -1,4 +1,4 @@
-import test_tabs { css, open_tab, wait }
+import test_tabs { BrowserTab, css, open_tab, wait }
 import ./helpers { figures }
 
 with test_tabs
@@ -29,4 +29,22 @@ test "the rules quote this hotel's charges, and the keys rest while they're open
   wait(2s)
   tab.click("To the elevator")
   expect figures(tab)[0] == "0 min" and tab.count(css(".help")) == 0
+}
+
+// Holds a key for four seconds, which is long enough for several trips.
+fn hold(tab: BrowserTab, key: Str) {
+  tab.key_down(key)
+  for _ in 0..16 {
+    wait(250ms)
+    tab.key_repeat(key)
+  }
+
+  tab.key_up(key)
+  wait(2s)
+}
+
+test "holding T tests just the floor that was picked" {
+  tab = open_tab("/")
+  hold(tab, "t")
+  expect tab.texts(css(".piece")) == ["15"]
 }
