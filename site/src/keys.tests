@@ -48,3 +48,25 @@ test "holding T tests just the floor that was picked" {
   hold(tab, "t")
   expect tab.texts(css(".piece")) == ["15"]
 }
+
+test "holding a key that makes a move does just what a tap does" {
+  set_time_limit(2m)
+  (key, is_riding) = (each("t", "n", "h", "enter", "space"), each(false, true))
+  (held, tapped) = (open_tab("/"), open_tab("/", browser: "another"))
+  for tab in [held, tapped] {
+    tab.focus(css("#test"))
+    if is_riding { tab.press("t") }
+  }
+
+  tapped.press(key)
+  hold(held, key)
+  expect held.screen() == tapped.screen()
+}
+
+test "holding an arrow goes on from floor to floor" {
+  tab = open_tab("/")
+  hold(tab, "up")
+  expect tab.is_visible("Test floor 30")
+  hold(tab, "down")
+  expect tab.is_visible("Test floor 13")
+}
