@@ -18,6 +18,9 @@ pub fn press(event: KeyEvent) {
   // After the night, the arrows are left to scroll the review.
   if session.is_over { return }
   shortcut = @listener.press(event, @commands) else return
+
+  // A move can't be taken back, so only the arrows repeat while they're held.
+  if event.repeat and shortcut != :up and shortcut != :down { return }
   match shortcut {
     :up => session.choose(session.chosen + 1)
     :down => session.choose(session.chosen - 1)

@@ -58,8 +58,11 @@ test "holding a key that makes a move does just what a tap does" {
     if is_riding { tab.press("t") }
   }
 
-  tapped.press(key)
+  // Space presses a button as it's let go, and the others act as they go down.
+  if key != "space" { tapped.press(key) }
   hold(held, key)
+  if key == "space" { tapped.press(key) }
+  wait(2s)
   expect held.screen() == tapped.screen()
 }
 
