@@ -221,3 +221,13 @@ test "whichever night came before, a review opens as it would after a reload" {
     tab.click("Trip {route.size}")
   }
 }
+
+test "a phone shows the whole of what a trip lost, and the tree's last time" {
+  tab = open_tab("/")
+  tab.resize(360, 740)
+  save_night(tab, Venue.grand.hotel(), [30, 29, 5])
+  is_cut_off = tab.overflows_horizontally(css(".trip-log td"))
+  is_covered =
+    tab.bounding_box(css(".axis text", text: "240 min")).overlaps(tab.bounding_box("Zoom in"))
+  expect (is_cut_off, is_covered) == (false, false)
+}
