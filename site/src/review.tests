@@ -231,3 +231,28 @@ test "a phone shows the whole of what a trip lost, and the tree's last time" {
     tab.bounding_box(css(".axis text", text: "240 min")).overlaps(tab.bounding_box("Zoom in"))
   expect (is_cut_off, is_covered) == (false, false)
 }
+
+test "no figure in the review is cut off, covered or run into another" {
+  set_time_limit(3m)
+  width = each(320, 360, 414, 700, 1001, 1280)
+
+  // These have the widest figures in each column, and the most crowded axes.
+  nights: List<(Hotel, List<Int>)> = [
+    (Venue.grand.hotel(), [30, 29, 5]),
+    (Venue.ministry.hotel(), [30, 29, 5]),
+    (slowest_hotel(40, 2), [40, 39]),
+    (slowest_hotel(31, 1), [1, 3]),
+    (slowest_hotel(40, 1), List.filled_by(20, index => index + 1) + [40]),
+    (free_hotel(4, 1), [4]),
+  ]
+
+  tab = open_tab("/")
+  tab.resize(width, 800)
+  for (hotel, route) in nights {
+    save_night(tab, hotel, route)
+    expect not tab.overflows_horizontally(css("html, .trip-log, .trip-log :is(th, td)"))
+
+    boxes = tab.bounding_boxes(css(".axis text, .leaf text, .strategy button"))
+    for i, box in boxes { expect not boxes[..i].any(other => other.overlaps(box)) }
+  }
+}
