@@ -84,9 +84,9 @@ h1, h2, h3 { margin: 0; font-family: var(--font-heading); font-weight: normal }
 
 .confirm h2 { margin-bottom: 0.5rem; font-size: 1.4rem }
 
-/* The log's five short columns share whatever width there is, even on a phone. */
-.trip-log table { min-width: 0 !important }
-.trip-log :is(col, th) { width: 20% !important }
+/* The log's five short columns each take the width that their figures need, even on a phone. */
+.trip-log table { min-width: 0 !important; table-layout: auto }
+.trip-log :is(col, th) { width: auto !important }
 .trip-log :is(th, td) { padding-inline: 0.4rem }
 .trip-log :is(th, td):first-child { text-align: start }
 .trip-log th { background: var(--night) }

@@ -1,4 +1,4 @@
-import test_tabs { BrowserTab, css, open_tab }
+import test_tabs { BoundingBox, BrowserTab, css, open_tab }
 import ./catalog { Venue }
 import ./helpers { figures, perfect_route, ride_to, save_night }
 import ./hotel { Height, Hotel, Spares }
@@ -253,6 +253,9 @@ test "no figure in the review is cut off, covered or run into another" {
     expect not tab.overflows_horizontally(css("html, .trip-log, .trip-log :is(th, td)"))
 
     boxes = tab.bounding_boxes(css(".axis text, .leaf text, .strategy button"))
-    for i, box in boxes { expect not boxes[..i].any(other => other.overlaps(box)) }
+    for i, box in boxes {
+      spaced = BoundingBox { ..box, x: box.x - 2.0, width: box.width + 4.0 }
+      expect not boxes[..i].any(other => other.overlaps(spaced))
+    }
   }
 }

@@ -1,4 +1,5 @@
-.tree { display: block; width: 100%; font-size: 12px; user-select: none }
+/* The padding is for the zoom buttons, which don't shrink with the drawing. */
+.tree { display: block; width: 100%; padding-bottom: 2.75rem; font-size: 12px; user-select: none }
 path { fill: none; stroke-linejoin: round }
 .tree > path, .fork, .stop, .axis { pointer-events: none }
 

@@ -9,6 +9,7 @@ const row_height = 21
 const top_margin = 40
 const left_margin = 22
 const label_width = 118
+const tick_width = 60
 
 data Frame { width: Int, floors: Int, minutes: Int }
 
@@ -45,7 +46,7 @@ pub view Tree(night: Night, best: [Path], traced: Floor, width: Int, on.trace: F
 
   <svg
     class="tree"
-    viewBox="0 0 {width} {frame.y(0) + 70}"
+    viewBox="0 0 {width} {frame.y(0) + 36}"
     role="img"
     aria-label="The best strategy as a tree, with your route over it"
   >
@@ -116,7 +117,8 @@ view Leaf(frame: Frame, limit: Int, path: Path, is_traced: Bool, on.trace) {
 
 view Axis(frame: Frame, target: Int, dawn: Int) {
   bottom = frame.y(0) + 14
-  step = 60 * frame.minutes.ceil_div(360)
+  most_steps = min(6, (frame.x(frame.minutes) - frame.x(0)) / tick_width)
+  step = 60 * frame.minutes.ceil_div(60 * most_steps)
 
   <g class="axis">
     for tick in 0..=frame.minutes / step {
