@@ -1,5 +1,6 @@
 import test_tabs { css, open_tab, wait }
-import ./helpers { figures, ride_to }
+import ./helpers { figures, ride_to, save_night }
+import ./hotel { Hotel }
 
 with test_tabs
 
@@ -71,6 +72,17 @@ test "a trip that would end on the stroke of dawn gets the warning too" {
   expect tab.count(css(".peril")) == 0
   ride_to(tab, [8])
   expect tab.texts(css(".peril")) == ["Dawn breaks first", "Dawn breaks first"]
+}
+
+test "six o'clock a day before dawn isn't shown as dawn" {
+  tab = open_tab("/")
+
+  // Dawn is 25 hours away, and each trip takes one.
+  hotel = Hotel { floors: 24, cards: 1, per_floor: 0, per_trip: 60, per_return: 30 }
+  save_night(tab, hotel, [1])
+  expect tab.texts(css(".when p")) == ["6:00 am", "A day or more to go", "Your own hotel"]
+  save_night(tab, hotel, [1, 2])
+  expect tab.texts(css(".when p")) == ["7:00 am", "Your own hotel"]
 }
 
 test "pressing twice makes one trip" {
