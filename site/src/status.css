@@ -7,6 +7,7 @@
 
 .when { display: flex; flex-wrap: wrap; align-items: baseline; gap: 0 0.8rem }
 .venue-name { margin: 0; color: var(--muted-foreground) }
+.days { margin: 0; color: var(--dawn) }
 
 .clock {
   margin: 0;
@@ -67,7 +68,7 @@ dd { margin: 0; font-weight: 600 }
 @media (max-width: 760px) {
   .status-board { grid-template-columns: minmax(0, 1fr); gap: 0.5rem }
   .clock { font-size: 1.6rem }
-  .venue-name { font-size: 0.8rem }
+  .venue-name, .days { font-size: 0.8rem }
   .cards { gap: 0.3rem }
   .key-card { width: 1.5rem }
   .timeline { height: 0.7rem }

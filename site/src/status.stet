@@ -4,9 +4,12 @@ import ./night { Night, card_in_hand }
 import ./words
 
 pub view Status(night: Night, is_practice: Bool) {
+  minutes_to_dawn = night.dawn() - night.spent
+
   <section class="status-board" aria-label="The night so far">
     <div class="when">
-      <p class="clock">{words.clock_time(night.dawn() - night.spent)}</p>
+      <p class="clock">{words.clock_time(minutes_to_dawn)}</p>
+      if minutes_to_dawn >= words.minutes_a_day { <p class="days">"A day or more to go"</p> }
       <p class="venue-name">
         {catalog.title_of(night.plan.hotel)}
         if is_practice { " · practice" }

@@ -3,7 +3,7 @@ import ./hindsight { Lesson }
 import ./night { Night, Trip }
 import ./position { Outcome, Position }
 
-const minutes_a_day = 24 * 60
+pub const minutes_a_day = 24 * 60
 const dawn_of_day = 6 * 60
 
 // Dawn is always at six, so a longer night starts earlier.
