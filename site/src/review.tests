@@ -1,7 +1,9 @@
+import random
 import test_tabs { BoundingBox, BrowserTab, css, open_tab }
 import ./catalog { Venue }
 import ./helpers { figures, perfect_route, ride_to, save_night }
 import ./hotel { Height, Hotel, Spares }
+import ./plan { Plan }
 
 with test_tabs
 
@@ -183,6 +185,47 @@ test "a night that's lost in an extreme hotel is reviewed too" {
   save_night(tab, slowest_hotel(40, 4), [40, 39, 38])
   expect column(tab, "minutes") == ["360 min", "354 min", "348 min"]
   expect (tab.attribute(css(".your-line"), "d") else "").ends_with("H602")
+}
+
+test "any finished night in any hotel is reviewed whole" {
+  set_time_limit(3m)
+  var rng = random.new(each(0..4))
+  tab = open_tab("/")
+  for _ in 0..10 {
+    // Small charges are the likeliest to upset a scale, so they're drawn as often as large ones.
+    most_charge = if rng.below(2) == 0 { 2 } else { 60 }
+    hotel = Hotel {
+      floors: 4 + rng.below(37),
+      cards: 1 + rng.below(4),
+      per_floor: rng.below(4),
+      per_trip: rng.below(most_charge + 1),
+      per_return: rng.below(most_charge + 1),
+    }
+
+    var played = Night(Frozen.of(Plan(hotel)))
+    while played.can_test(played.position.highest) {
+      top = if rng.below(8) == 0 { played.position.highest } else { played.position.reach() }
+      expect played.try_card(top - rng.below(top - played.position.lowest))
+    }
+
+    route = played.trips.map(trip => Int(trip.floor))
+    save_night(tab, hotel, route, named: played.position.lowest)
+    expect tab.count(css(".verdict h2")) == 1 and tab.count(css(".fork")) == hotel.floors
+    expect tab.texts(css(".stop")) == route.map(floor => "{floor}")
+
+    // The longest branch is the target, and the log's trips add up to the time spent.
+    expect minutes_in(tab.texts(css(".leaf .total"))).max() == minutes_in(figures(tab))[1]
+    expect minutes_in(column(tab, "minutes")).sum() == minutes_in(figures(tab))[0]
+
+    index = rng.below(route.size)
+    tab.click("Trip {index + 1}")
+    from = played.trips[index].from
+    expect tab.count(css(".option")) == from.highest - from.lowest
+  }
+}
+
+fn minutes_in(texts: [Text]) -> List<Int> {
+  texts.map(text => text.strip_suffix(" min")?.to_int() else panic("it's in minutes"))
 }
 
 test "the review starts afresh when another tab's night took just as long" {
