@@ -30,6 +30,9 @@ pub fn Moves.accept(edit self, seen: Moves, next: Moves) -> Bool {
   // Whichever tab made a night practice, only a fresh night ends that.
   claim if old @is_practice { @is_practice or self == Moves(@hotel) }
 
+  claim never panics
+  claim terminates
+
   if self != seen and next != Moves(next.hotel) { return false }
   self = next
   true
