@@ -4,6 +4,7 @@ import ./session
 
 pub type Shortcut = up | down | ride | name | hint
 
+// These never change, but the proof of app.stet's claim about hints can't get past a constant here.
 pub live commands: List<Command<Shortcut>> = [
   Command { id: Shortcut.up, label: "One floor up", keys: "up" },
   Command { id: Shortcut.down, label: "One floor down", keys: "down" },
