@@ -1,6 +1,6 @@
-import test_tabs { BrowserTab, css, open_tab }
+import test_tabs { BrowserTab, css, open_blank_tab, open_tab }
 import ./catalog { Venue }
-import ./helpers { figures, perfect_route, ride_to, save_night }
+import ./helpers { figures, perfect_route, ride_to, save_night, set_dials }
 
 with test_tabs
 
@@ -108,4 +108,40 @@ test "a night that earns nothing leaves the saved stars alone, even if they can'
   tab.click("Guess 15")
   tab.click("Guess anyway")
   expect tab.stored(:local, "records") == `{"stars": "from a later version"}`
+}
+
+test "a design with free trips is refused, but either charge alone may be 0" {
+  (per_trip, per_floor, target) = each((1, 0, 22), (0, 1, 34))
+  tab = open_tab("/")
+  tab.click("Hotels")
+  set_dials(tab, [12, 2, 0, 0, 10])
+  expect tab.texts(css(".designer footer p"))
+    == ["Every trip has to cost time. Charge at least a minute a trip, or a minute a floor."]
+  expect tab.is_disabled("Start this night")
+  tab.press_in("Minutes at the desk", "enter")
+  expect tab.count(css(".directory")) == 1 and tab.stored(:local, "night") is none
+
+  set_dials(tab, [12, 2, per_trip, per_floor, 10])
+  expect tab.texts(css(".designer footer p")) == ["The target would be {target} minutes."]
+  tab.press_in("Minutes at the desk", "enter")
+  expect figures(tab) == ["0 min", "{target} min", "{target + 30} min"]
+}
+
+test "a saved night with free trips gives way to The Grand, and the stars are kept" {
+  tab = open_blank_tab()
+  tab.store(:local, "records", `{"stars":{"grand":3}}`)
+  tab.store(
+    :local,
+    "night",
+    `{"hotel":{"floors":12,"cards":2,"per_floor":0,"per_trip":0,"per_return":10},"floors":[12],"is_practice":false}`,
+  )
+  tab.visit("/")
+  expect figures(tab) == ["0 min", "226 min", "256 min"]
+  expect tab.texts(css(".venue-name")) == ["The Grand"]
+  expect tab.attribute(css(".cards"), "aria-label") == "3 cards left"
+  expect stars_shown(tab, "The Grand") == "3 of 3 stars"
+
+  ride_to(tab, [16])
+  tab.reload()
+  expect figures(tab)[0] == "36 min" and stars_shown(tab, "The Grand") == "3 of 3 stars"
 }

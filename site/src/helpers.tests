@@ -14,6 +14,15 @@ pub fn ride_to(tab: BrowserTab, floors: [Int]) {
   }
 }
 
+pub const dials: List<Text> = [
+  "Floors", "Cards", "Minutes a trip", "Minutes a floor", "Minutes at the desk",
+]
+
+// Sets the designer's sliders, in that order.
+pub fn set_dials(tab: BrowserTab, amounts: [Int]) {
+  for i, amount in amounts { tab.type(dials[i], "{amount}") }
+}
+
 // The minutes spent, the target and dawn.
 pub fn figures(tab: BrowserTab) -> List<Text> { tab.texts(css(".status-board dd")) }
 
