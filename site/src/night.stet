@@ -57,6 +57,8 @@ pub type Night {
   }
   // Each trip starts where the last one left the porter, and is charged at this hotel's prices.
   claim is_walk(@plan.hotel, @trips) and @position == position_after(@plan.hotel, @trips)
+  // No trip is free.
+  claim every trip in @trips { trip.minutes >= 1 }
   // The floors alone decide the trips, so they're all that has to be saved.
   claim @trips == played(@plan.hotel, @trips.map(trip => trip.floor))
   // Each trip rules out a limit, so a night can't go on for ever, and nor can its clock.
