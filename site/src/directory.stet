@@ -36,45 +36,63 @@ pub view Directory(current: Hotel, on.pick: Hotel, on.close) {
 }
 
 view Designer(first: Hotel, on.pick: Hotel) {
-  var design = first
+  var floors = first.floors, cards = first.cards
+  var per_trip = first.per_trip, per_floor = first.per_floor, per_return = first.per_return
+  live design: Hotel? = if hotel.trips_cost_time(@per_trip, @per_floor) {
+    Hotel {
+      floors: @floors,
+      cards: @cards,
+      per_floor: @per_floor,
+      per_trip: @per_trip,
+      per_return: @per_return,
+    }
+  } else {
+    none
+  }
 
-  <form class="designer" on.submit={on.pick(@design)}>
+  <form class="designer" on.submit={if @design is some(design) { on.pick(design) }}>
     <h3>"Or design your own"</h3>
     <Dial
       label="Floors"
       least={hotel.fewest_floors}
       most={hotel.most_floors}
-      amount={@design.floors}
-      on.set={@design.floors = Height(value)}
+      amount={@floors}
+      on.set={@floors = Height(value)}
     />
     <Dial
       label="Cards"
       least={1}
       most={hotel.most_cards}
-      amount={@design.cards}
-      on.set={@design.cards = Spares(value)}
+      amount={@cards}
+      on.set={@cards = Spares(value)}
     />
     <Dial
       label="Minutes a trip"
       most={hotel.most_charge}
-      amount={@design.per_trip}
-      on.set={@design.per_trip = Charge(value)}
+      amount={@per_trip}
+      on.set={@per_trip = Charge(value)}
     />
     <Dial
       label="Minutes a floor"
       most={hotel.slowest_pace}
-      amount={@design.per_floor}
-      on.set={@design.per_floor = Pace(value)}
+      amount={@per_floor}
+      on.set={@per_floor = Pace(value)}
     />
     <Dial
       label="Minutes at the desk"
       most={hotel.most_charge}
-      amount={@design.per_return}
-      on.set={@design.per_return = Charge(value)}
+      amount={@per_return}
+      on.set={@per_return = Charge(value)}
     />
     <footer>
-      <p>"The target would be {words.minutes(Plan(@design).target())}."</p>
-      <button class="primary">"Start this night"</button>
+      <p role="status">
+        if @design is some(design) {
+          "The target would be {words.minutes(Plan(design).target())}."
+        } else {
+          "Every trip has to cost time. Charge at least a minute a trip, or a minute a floor."
+        }
+      </p>
+      <button class="primary" disabled={@design is none}>"Start this night"</button>
     </footer>
   </form>
 }

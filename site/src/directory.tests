@@ -145,3 +145,13 @@ test "a saved night with free trips gives way to The Grand, and the stars are ke
   tab.reload()
   expect figures(tab)[0] == "36 min" and stars_shown(tab, "The Grand") == "3 of 3 stars"
 }
+
+test "any other night that an earlier version saved still opens" {
+  (per_trip, per_floor, spent) = each((1, 0, 1), (0, 1, 1), (20, 1, 21))
+  tab = open_blank_tab()
+  hotel = "\{\"floors\":12,\"cards\":2,\"per_floor\":{per_floor},\"per_trip\":{per_trip},\"per_return\":0}"
+  tab.store(:local, "night", "\{\"hotel\":{hotel},\"floors\":[1],\"is_practice\":true}")
+  tab.visit("/")
+  expect figures(tab)[0] == "{spent} min"
+  expect tab.texts(css(".venue-name")) == ["Your own hotel · practice"]
+}

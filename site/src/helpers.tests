@@ -15,7 +15,11 @@ pub fn ride_to(tab: BrowserTab, floors: [Int]) {
 }
 
 pub const dials: List<Text> = [
-  "Floors", "Cards", "Minutes a trip", "Minutes a floor", "Minutes at the desk",
+  "Floors",
+  "Cards",
+  "Minutes a trip",
+  "Minutes a floor",
+  "Minutes at the desk",
 ]
 
 // Sets the designer's sliders, in that order.

@@ -29,9 +29,12 @@ pub data Hotel {
   per_trip: Charge,
   // The minutes at the desk, to sign for a dead card.
   per_return: Charge,
-}
+} where trips_cost_time(per_trip, per_floor)
 
 pub Hotel is Json
+
+// Every trip goes at least one floor, so either charge will do.
+pub fn trips_cost_time(per_trip: Charge, per_floor: Pace) -> Bool { per_trip > 0 or per_floor > 0 }
 
 // The minutes to ride from one floor to another and try a card there.
 pub fn Hotel.trip_minutes(self, from: Floor, to: Floor) -> Int {

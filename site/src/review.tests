@@ -137,8 +137,8 @@ test "the tree stays still while routes of different lengths are traced" {
   expect tab.count(css(".steps li")) == 31 and tab.bounding_box(css(".tracer")).height == short
 }
 
-fn free_hotel(floors: Height, cards: Spares) -> Hotel {
-  Hotel { floors, cards, per_floor: 0, per_trip: 0, per_return: 0 }
+fn quickest_hotel(floors: Height, cards: Spares) -> Hotel {
+  Hotel { floors, cards, per_floor: 0, per_trip: 1, per_return: 0 }
 }
 
 fn slowest_hotel(floors: Height, cards: Spares) -> Hotel {
@@ -150,10 +150,10 @@ test "the most extreme hotels can be won, and their reviews are drawn whole" {
 
   // Each row is a hotel, a best route, its limit and the target, which came from a separate search.
   nights: List<(Hotel, List<Int>, Text, Int)> = [
-    (free_hotel(4, 1), [1], "the lobby", 0),
-    (free_hotel(4, 4), [1], "the lobby", 0),
-    (free_hotel(40, 1), [1], "the lobby", 0),
-    (free_hotel(40, 4), [20, 10, 5, 1], "the lobby", 0),
+    (quickest_hotel(4, 1), [1, 2, 3, 4], "floor 3", 4),
+    (quickest_hotel(4, 4), [3, 2, 1], "the lobby", 3),
+    (quickest_hotel(40, 1), List.filled_by(40, index => index + 1), "floor 39", 40),
+    (quickest_hotel(40, 4), [10, 25, 17, 13, 11, 12], "floor 11", 6),
     (slowest_hotel(4, 1), [1, 2, 3, 4], "floor 3", 324),
     (slowest_hotel(4, 4), [2, 3, 4], "floor 3", 264),
     (slowest_hotel(40, 1), List.filled_by(40, index => index + 1), "floor 39", 2700),
@@ -177,7 +177,7 @@ test "the most extreme hotels can be won, and their reviews are drawn whole" {
 test "a night that's lost in an extreme hotel is reviewed too" {
   set_time_limit(2m)
   tab = open_tab("/")
-  save_night(tab, free_hotel(40, 1), [40])
+  save_night(tab, quickest_hotel(40, 1), [40])
   expect column(tab, "lost") == ["the night"] and tab.count(css(".option .stranded")) == 39
 
   // Three of the longest trips there are run past the dawn, at 912, so the tree makes room.
@@ -194,11 +194,13 @@ test "any finished night in any hotel is reviewed whole" {
   for _ in 0..10 {
     // Small charges are the likeliest to upset a scale, so they're drawn as often as large ones.
     most_charge = if rng.below(2) == 0 { 2 } else { 60 }
+    per_floor = rng.below(4)
+    least_per_trip = if per_floor == 0 { 1 } else { 0 }
     hotel = Hotel {
       floors: 4 + rng.below(37),
       cards: 1 + rng.below(4),
-      per_floor: rng.below(4),
-      per_trip: rng.below(most_charge + 1),
+      per_floor,
+      per_trip: least_per_trip + rng.below(most_charge + 1 - least_per_trip),
       per_return: rng.below(most_charge + 1),
     }
 
@@ -286,7 +288,7 @@ test "no figure in the review is cut off, covered or run into another" {
     (slowest_hotel(40, 2), [40, 39]),
     (slowest_hotel(31, 1), [1, 3]),
     (slowest_hotel(40, 1), List.filled_by(20, index => index + 1) + [40]),
-    (free_hotel(4, 1), [4]),
+    (quickest_hotel(4, 1), [4]),
   ]
 
   tab = open_tab("/")

@@ -78,10 +78,14 @@ test "dawn ends the night" {
 
 test "the limit can be the lobby" {
   tab = open_tab("/")
-  tab.store(:local, "night", saved_night(`"per_floor": 0, "per_trip": 0, "per_return": 0`, "1"))
+  tab.store(
+    :local,
+    "night",
+    saved_night(`"per_floor": 0, "per_trip": 1, "per_return": 0`, "3, 2, 1"),
+  )
   tab.click("Name the lobby as the limit")
   expect verdict(tab)[1].starts_with("The limit is the lobby.")
-  expect tab.texts(css(".leaf.traced .total")) == ["0 min"]
+  expect tab.texts(css(".leaf.traced .total")) == ["3 min"]
 }
 
 test "a limit that's found on the stroke of dawn can't be named" {
@@ -99,7 +103,11 @@ test "a limit that's found on the stroke of dawn can't be named" {
 test "naming the limit with a double click doesn't also press what appears under it" {
   tab = open_tab("/")
   tab.resize(390, 800)
-  tab.store(:local, "night", saved_night(`"per_floor": 0, "per_trip": 0, "per_return": 0`, "1"))
+  tab.store(
+    :local,
+    "night",
+    saved_night(`"per_floor": 0, "per_trip": 1, "per_return": 0`, "3, 2, 1"),
+  )
   tab.double_click("Name the lobby as the limit")
   expect verdict(tab).first() == "A perfect night"
 }
