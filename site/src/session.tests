@@ -152,3 +152,55 @@ test "starting over works even in a tab that's behind" {
   tab.click("Start over")
   expect tab.stored(:local, "night") == night_text(Venue.grand.hotel(), [])
 }
+
+fn is_asking(tab: BrowserTab) -> Bool { tab.is_visible("Give up this night?") }
+
+test "a night that's under way is given up only if the player agrees" {
+  set_time_limit(2m)
+  tab = open_tab("/")
+  ride_to(tab, [16, 22])
+  shown = tab.screen()
+  expect figures(tab)[0] == "94 min" and tab.has_text(css(".narration"), "floor 16 to floor 21")
+
+  tab.click("Hotels")
+  tab.click("The Grand")
+  expect tab.screen() == shown
+
+  tab.click("Start over")
+  expect is_asking(tab)
+  tab.click("Keep playing")
+  expect tab.screen() == shown
+
+  tab.click("Hotels")
+  tab.click("The Annex")
+  expect is_asking(tab)
+  tab.press("escape")
+  tab.click("Close")
+  expect tab.screen() == shown
+  tab.reload()
+  expect tab.screen() == shown
+
+  tab.click("Hotels")
+  tab.click("The Annex")
+  tab.click("Give it up")
+  expect figures(tab) == ["0 min", "128 min", "158 min"] and tab.count(css(".directory")) == 0
+}
+
+test "a night is under way from its first trip until it ends" {
+  set_time_limit(2m)
+  tab = open_tab("/")
+  tab.click("Hint")
+  tab.click("Start over")
+  expect not is_asking(tab) and tab.texts(css(".venue-name")) == ["The Grand"]
+
+  ride_to(tab, [30, 29, 5])
+  tab.click("Hotels")
+  tab.click("The Grand")
+  expect not is_asking(tab) and figures(tab)[0] == "0 min"
+
+  ride_to(tab, perfect_route)
+  tab.click("Start over")
+  tab.click("Keep playing")
+  tab.click("Name floor 20 as the limit")
+  expect tab.attribute(css(".verdict .rating"), "aria-label") == "3 of 3 stars"
+}
