@@ -24,6 +24,11 @@ claim before session.advise(_) {
   any session.save(next) returned true { next.is_practice }
 }
 
+// A night counts as given up only once the player has been asked, and has agreed.
+claim before session.save(_, given_up) {
+  given_up is none or (session.confirm_giving_up returned true and dialog.confirm returned true)
+}
+
 type Sheet = hotels | rules
 
 view Page() {

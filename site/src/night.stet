@@ -145,6 +145,21 @@ pub fn Night.ending(self) -> Ending? {
   Ending.found(named)
 }
 
+// A night that has been solved is still under way until its limit is named.
+pub fn Night.is_under_way(self) -> Bool {
+  claim result
+    == (@trips.size > 0 and not @position.is_stranded() and @spent < @dawn() and @named is none)
+
+  not @trips.is_empty() and @ending() is none
+}
+
+// Whether this is the same night as `earlier`, perhaps with more trips.
+pub fn Night.continues(self, earlier: Night) -> Bool {
+  @plan.hotel == earlier.plan.hotel
+    and earlier.trips.size <= @trips.size
+    and @trips[..earlier.trips.size] == earlier.trips
+}
+
 // While the night is open, a floor can be tested just when the limits that are left disagree on it.
 pub fn Night.can_test(self, floor: Int) -> Bool {
   claim result == (@ending() is none and @position.lowest < floor <= @position.highest)

@@ -4,7 +4,7 @@ import widgets/dialog
 import ./catalog { Venue }
 import ./hotel { Floor, Hotel }
 import ./moves { Moves, rewound }
-import ./night { replay }
+import ./night { Night, replay }
 import ./plan { Plan }
 import ./records
 import ./sound
@@ -103,10 +103,25 @@ pub fn start(next: Hotel) {
   _ = save(Moves(next))
 }
 
+fn confirm_giving_up() -> Bool {
+  await dialog.confirm(
+    "Give up this night?",
+    detail: "Your trips so far will be lost, and a fresh night will start.",
+    accept: "Give it up",
+    decline: "Keep playing",
+    is_destructive: true,
+  )
+}
+
 // Practice ends only with a fresh night. Returns false if another tab has played on unheard, and
 // this one then shows that tab's night instead.
-fn save(next: Moves) -> Bool {
+fn save(next: Moves, given_up: Night? = none) -> Bool {
   proved require next.is_practice or not @moves.value.is_practice or next == Moves(next.hotel)
+
+  // A night that's under way goes on, unless it's the one that the player has given up.
+  proved require not @night.is_under_way()
+    or (next.hotel == @hotel and not next.floors.is_empty())
+    or (given_up is some(asked_about) and @night.continues(asked_about))
 
   seen = copy @moves.value
   @moves.change(it => it.accept(seen, next))
