@@ -34,9 +34,12 @@ type Sheet = hotels | rules
 view Page() {
   var sheet: Sheet? = none
 
-  fn check_in(hotel: Hotel) {
-    @sheet = none
-    session.start(hotel)
+  // The directory stays open if the player declines, so a design isn't lost.
+  action check_in(hotel: Hotel) {
+    skip if running
+
+    is_being_played = session.night.is_under_way() and hotel == session.hotel
+    if is_being_played or await session.start(hotel) { @sheet = none }
   }
 
   <main class="dark" on.keydown={keys.press(event)}>
@@ -82,7 +85,7 @@ view Masthead(on.open: Sheet) {
       <button class="ghost small" on.click={on.open(:hotels)}>
         <Icon name={icons.building_2}/>"Hotels"
       </button>
-      <button class="ghost small" on.click={session.start(session.hotel)}>
+      <button class="ghost small" on.click={_ = await session.start(session.hotel)}>
         <Icon name={icons.rotate_ccw}/>"Start over"
       </button>
       <button class="ghost small" aria-pressed={sound.is_on} on.click={sound.toggle()}>

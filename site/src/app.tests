@@ -124,6 +124,7 @@ test "starting over during a ride calls it off" {
   ride_to(tab, [16])
   tab.click("Test floor 23")
   tab.click("Start over")
+  tab.click("Give it up")
   wait(5s)
   expect figures(tab)[0] == "0 min"
   ride_to(tab, [10])

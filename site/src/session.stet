@@ -92,15 +92,27 @@ pub fn take_hint() {
 
 fn advise(floor: Floor) { (@wanted, @advice) = (floor, floor) }
 
-// Goes back to just before a trip, which is counted from 1.
+// Once the night is over, goes back to just before a trip, which is counted from 1.
 pub fn rewind_to(trip_number: Int) {
-  settle()
+  if not @is_over { return }
   _ = save(rewound(@night, trip_number - 1))
+  settle()
 }
 
-pub fn start(next: Hotel) {
+// Starts a fresh night. Returns false if one is under way, and the player would rather keep it.
+pub fn start(next: Hotel) -> Bool {
+  var given_up: Night? = none
+
+  // If another tab brings a different night while the question is open, it's asked again.
+  while @night.is_under_way()
+      and not (given_up is some(asked_about) and @night.continues(asked_about)) {
+    given_up = copy @night
+    if not await confirm_giving_up() { return false }
+  }
+
+  _ = save(Moves(next), given_up: given_up)
   settle()
-  _ = save(Moves(next))
+  true
 }
 
 fn confirm_giving_up() -> Bool {

@@ -32,6 +32,7 @@ test "a hint says so when the night can't be saved" {
 
   expect tab.texts(css(".venue-name")) == ["The Grand · practice"]
   tab.click("Start over")
+  tab.click("Give it up")
   expect tab.texts(css(".venue-name")) == ["The Grand"]
 }
 
@@ -203,4 +204,64 @@ test "a night is under way from its first trip until it ends" {
   tab.click("Keep playing")
   tab.click("Name floor 20 as the limit")
   expect tab.attribute(css(".verdict .rating"), "aria-label") == "3 of 3 stars"
+}
+
+test "a design asks first too, unless it's the hotel that's being played" {
+  tab = open_tab("/")
+  ride_to(tab, [16])
+  shown = tab.screen()
+  tab.click("Hotels")
+  tab.click("Start this night")
+  expect tab.screen() == shown
+
+  tab.click("Hotels")
+  tab.type("Minutes at the desk", "11")
+  tab.click("Start this night")
+  tab.click("Keep playing")
+  expect figures(tab)[0] == "36 min" and tab.value("Minutes at the desk") == "11"
+  tab.click("Start this night")
+  tab.click("Give it up")
+  expect figures(tab)[0] == "0 min" and tab.texts(css(".venue-name")) == ["Your own hotel"]
+}
+
+test "declining keeps the hint, and Escape closes only the question" {
+  tab = open_tab("/")
+  tab.resize(390, 800)
+  ride_to(tab, [16])
+  tab.click("Hint")
+  shown = tab.screen()
+  tab.click("Hotels")
+  tab.click("The Annex")
+  question = tab.bounding_box(css(".confirm"))
+  expect question.x >= 0.0 and question.x + question.width <= 390.0
+  tab.press("escape")
+  expect not is_asking(tab) and tab.is_focused("The Annex")
+  tab.press("escape")
+  expect tab.screen() == shown
+}
+
+test "a ride goes on behind the question, and either answer still stands" {
+  (answer, spent) = each(("Keep playing", "94 min"), ("Give it up", "0 min"))
+  tab = open_tab("/")
+  ride_to(tab, [16])
+  tab.type("Floor", "22")
+  tab.click("Test floor 22")
+  tab.click("Start over")
+  wait(2s)
+  tab.click(answer)
+  expect not is_asking(tab) and figures(tab)[0] == spent
+}
+
+test "agreeing to give up one night doesn't give up another tab's new one" {
+  (venue, floor) = each((Venue.grand, 16), (Venue.annex, 7))
+  (first, second) = (open_tab("/"), open_tab("/"))
+  ride_to(first, [7])
+  first.click("Start over")
+  save_night(second, venue.hotel(), [floor])
+  elsewhere = second.stored(:local, "night")
+  first.click("Give it up")
+  expect is_asking(first) and first.stored(:local, "night") == elsewhere
+  wait(1s)
+  first.click("Keep playing")
+  expect not is_asking(first) and first.stored(:local, "night") == elsewhere
 }

@@ -31,9 +31,10 @@ pub view Verdict(night: Night, ending: Ending) {
   </section>
 }
 
-fn begin(hotel: Hotel) {
-  session.start(hotel)
-  Window.focus("test")
+action begin(hotel: Hotel) {
+  skip if running
+
+  if await session.start(hotel) { Window.focus("test") }
 }
 
 fn show_review() {

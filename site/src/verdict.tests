@@ -21,6 +21,7 @@ test "meeting the target earns three stars" {
   expect verdict(tab)[0] == "A perfect night"
   tab.click("Try again")
   expect tab.count(css(".verdict")) == 0 and tab.is_enabled("Test floor 15")
+  expect tab.is_focused("Test floor 15")
 }
 
 test "a slower night says how much slower" {
