@@ -1,6 +1,6 @@
 import test_tabs { BrowserTab, css, open_blank_tab, open_tab }
 import ./catalog { Venue }
-import ./helpers { figures, perfect_route, ride_to, save_night, set_dials }
+import ./helpers { dials, figures, perfect_route, ride_to, save_night, set_dials }
 
 with test_tabs
 
@@ -154,4 +154,23 @@ test "any other night that an earlier version saved still opens" {
   tab.visit("/")
   expect figures(tab)[0] == "{spent} min"
   expect tab.texts(css(".venue-name")) == ["Your own hotel · practice"]
+}
+
+fn design_shown(tab: BrowserTab) -> List<Int> {
+  dials.map(dial => tab.value(dial).to_int() else panic("a slider holds a number"))
+}
+
+test "the designer opens on the last design that was started" {
+  tab = open_tab("/")
+  tab.click("Hotels")
+  set_dials(tab, [10, 1, 5, 2, 7])
+  tab.click("Start this night")
+  tab.click("Hotels")
+  tab.click("The Annex")
+  tab.click("Hotels")
+  tab.type("Floors", "20")
+  tab.click("Close")
+  tab.reload()
+  tab.click("Hotels")
+  expect design_shown(tab) == [10, 1, 5, 2, 7] and tab.is_visible("The target would be 97 minutes.")
 }
