@@ -1,3 +1,4 @@
+import random
 import test_tabs { BrowserTab, css, open_blank_tab, open_tab }
 import ./catalog { Venue }
 import ./helpers { dials, figures, perfect_route, ride_to, save_night, set_dials }
@@ -173,4 +174,71 @@ test "the designer opens on the last design that was started" {
   tab.reload()
   tab.click("Hotels")
   expect design_shown(tab) == [10, 1, 5, 2, 7] and tab.is_visible("The target would be 97 minutes.")
+}
+
+fn amounts_of(hotel: Hotel) -> List<Int> {
+  [hotel.floors, hotel.cards, hotel.per_trip, hotel.per_floor, hotel.per_return]
+}
+
+type Errand = design | half_design | pick_hotel | start_over | ride | reload
+
+// Answers the question, which has to be asked just when a night is under way.
+fn is_started(tab: BrowserTab, is_under_way: Bool, agrees: Bool) -> Bool {
+  expect tab.is_visible("Give up this night?") == is_under_way
+  if is_under_way {
+    tab.click(if agrees { "Give it up" } else { "Keep playing" })
+  }
+
+  agrees or not is_under_way
+}
+
+test "whatever the player does, only starting a design changes the one that's remembered" {
+  set_time_limit(3m)
+  var rng = random.new(each(0..4))
+  tab = open_tab("/")
+  venues = [Venue.grand, Venue.annex]
+
+  // One of the designs is also one of the game's own hotels.
+  designs = [Hotel { ..Venue.grand.hotel(), cards: 2 }, Venue.annex.hotel()]
+  var playing = Venue.grand.hotel(), is_under_way = false
+  var remembered: Hotel? = none
+  for _ in 0..25 {
+    errand = Errand.all[rng.below(Errand.all.size)]
+    (choice, agrees) = (rng.below(2), rng.below(2) == 0)
+    match errand {
+      :design | :pick_hotel => {
+        next = if errand == :design { designs[choice] } else { venues[choice].hotel() }
+        tab.click("Hotels")
+        if errand == :design { set_dials(tab, amounts_of(next)) }
+        tab.click(if errand == :design { "Start this night" } else { venues[choice].title })
+        if not (is_under_way and next == playing) {
+          if is_started(tab, is_under_way, agrees) {
+            (playing, is_under_way) = (next, false)
+            if errand == :design { remembered = next }
+          } else {
+            tab.click("Close")
+          }
+        }
+      }
+      :half_design => {
+        tab.click("Hotels")
+        tab.type("Floors", "20")
+        tab.click("Close")
+      }
+      :start_over => {
+        tab.click("Start over")
+        if is_started(tab, is_under_way, agrees) { is_under_way = false }
+      }
+      :ride => if not is_under_way {
+        ride_to(tab, [2])
+        is_under_way = true
+      }
+      :reload => tab.reload()
+    }
+
+    expect tab.count(css(".piece")) == if is_under_way { 1 } else { 0 }
+    tab.click("Hotels")
+    expect design_shown(tab) == amounts_of(remembered else playing)
+    tab.click("Close")
+  }
 }
