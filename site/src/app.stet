@@ -2,6 +2,7 @@ import icons { Icon }
 import widgets/dialog
 import widgets/tooltips
 import ./controls { Controls }
+import ./designs
 import ./directory { Directory }
 import ./help { Help }
 import ./hotel { Hotel }
@@ -17,7 +18,7 @@ import ./verdict { Verdict }
 import ./words
 
 // Only these may save anything, so no handler can get round the rules on practice and stars.
-claim never uses Storage.set except [session.save, records.note, sound.toggle]
+claim never uses Storage.set except [session.save, records.note, designs.remember, sound.toggle]
 
 // A hint is shown only once the night has been saved as practice.
 claim before session.advise(_) {
@@ -35,11 +36,16 @@ view Page() {
   var sheet: Sheet? = none
 
   // The directory stays open if the player declines, so a design isn't lost.
-  action check_in(hotel: Hotel) {
+  action check_in(hotel: Hotel, is_design: Bool = false) {
     skip if running
 
     is_being_played = session.night.is_under_way() and hotel == session.hotel
-    if is_being_played or await session.start(hotel) { @sheet = none }
+    if not is_being_played {
+      if not await session.start(hotel) { return }
+      if is_design { designs.remember(hotel) }
+    }
+
+    @sheet = none
   }
 
   <main class="dark" on.keydown={keys.press(event)}>
@@ -63,7 +69,7 @@ view Page() {
     }
     if @sheet == :rules { <Help hotel={session.hotel} on.close={@sheet = none}/> }
     if @sheet == :hotels {
-      <Directory current={session.hotel} on.pick={check_in(value)} on.close={@sheet = none}/>
+      <Directory current={session.hotel} on.pick={check_in(value)} on.design={check_in(value, is_design: true)} on.close={@sheet = none}/>
     }
     <dialog.ConfirmDialog/>
     <tooltips.Tooltips/>

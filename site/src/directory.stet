@@ -2,13 +2,14 @@
 import icons { Icon }
 import widgets/dialog
 import ./catalog { Venue }
+import ./designs
 import ./hotel { Charge, Height, Hotel, Pace, Spares }
 import ./plan { Plan }
 import ./records
 import ./stars { Stars }
 import ./words
 
-pub view Directory(current: Hotel, on.pick: Hotel, on.close) {
+pub view Directory(current: Hotel, on.pick: Hotel, on.design: Hotel, on.close) {
   <dialog.Dialog class="directory" aria-label="Hotels" on.close={on.close()}>
     <header>
       <h2>"Where are you working tonight?"</h2>
@@ -31,7 +32,7 @@ pub view Directory(current: Hotel, on.pick: Hotel, on.close) {
         </button>
       }
     </div>
-    <Designer first={current} on.pick={on.pick(value)}/>
+    <Designer first={designs.latest else current} on.pick={on.design(value)}/>
   </dialog.Dialog>
 }
 
