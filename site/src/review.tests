@@ -304,3 +304,23 @@ test "no figure in the review is cut off, covered or run into another" {
     }
   }
 }
+
+fn is_inside(inner: BoundingBox, outer: BoundingBox) -> Bool {
+  inner.x >= outer.x - 0.5
+    and inner.y >= outer.y - 0.5
+    and inner.x + inner.width <= outer.x + outer.width + 0.5
+    and inner.y + inner.height <= outer.y + outer.height + 0.5
+}
+
+// Whether the traced route's total is whole, without scrolling the route or the page sideways.
+fn shows_total(tab: BrowserTab, total: Str) -> Bool {
+  is_inside(tab.bounding_box(css(".steps li", text: total)), tab.bounding_box(css(".steps")))
+    and not tab.overflows_horizontally(css("html, .steps li"))
+}
+
+test "a phone shows the total of a perfect night's route" {
+  tab = open_tab("/")
+  tab.resize(390, 800)
+  save_night(tab, Venue.grand.hotel(), perfect_route, named: 20)
+  expect shows_total(tab, "226 min")
+}
