@@ -324,3 +324,21 @@ test "a phone shows the total of a perfect night's route" {
   save_night(tab, Venue.grand.hotel(), perfect_route, named: 20)
   expect shows_total(tab, "226 min")
 }
+
+test "however long the traced route is, its total is in view and the tree stays still" {
+  set_time_limit(3m)
+  width = each(320, 390, 700, 1001, 1366)
+  tab = open_tab("/")
+  tab.resize(width, 800)
+  save_night(tab, slowest_hotel(40, 1), [1, 2, 9])
+  below_heading = tab.bounding_box(css(".tree")).y - tab.bounding_box(css(".strategy h2")).y
+  for limit in [0, 1, 2, 3, 4, 5, 6, 8, 12, 20, 39, 40] {
+    tab.type("Limit to trace", "If the limit is {limit}")
+
+    // The card climbs a floor at a time, and is carried down unless it survives on the roof.
+    total = if limit == 40 { 63 * 40 } else { 66 * (limit + 1) + 60 }
+    expect shows_total(tab, "{total} min")
+    expect tab.bounding_box(css(".tree")).y - tab.bounding_box(css(".strategy h2")).y
+      == below_heading
+  }
+}
