@@ -342,3 +342,29 @@ test "however long the traced route is, its total is in view and the tree stays 
       == below_heading
   }
 }
+
+// The tree's texts that one of the player's bubbles hides some of, but not all.
+fn half_hidden(tab: BrowserTab) -> List<Text> {
+  labels = css(".fork text, .stop text, .leaf text")
+  (texts, bubbles) = (tab.texts(labels), tab.bounding_boxes(css(".stop rect")))
+  var hidden = List<Text>()
+  for i, box in tab.bounding_boxes(labels) {
+    if bubbles.any(bubble => bubble.overlaps(box) and not is_inside(box, bubble)) {
+      hidden.push(texts[i])
+    }
+  }
+
+  hidden
+}
+
+test "the player's bubbles leave the tree's numbers whole at floors 5 and 29" {
+  width = each(390, 1366)
+  tab = open_tab("/")
+  tab.resize(width, 800)
+  save_night(tab, Venue.grand.hotel(), [30, 29, 5])
+  expect half_hidden(tab) == [] and tab.texts(css(".stop")) == ["30", "29", "5"]
+  for floor in [5, 29] {
+    number = tab.bounding_box(css(".fork[data-floor='{floor}'] text"))
+    expect not number.overlaps(tab.bounding_box(css(".stop[data-floor='{floor}'] rect")))
+  }
+}
