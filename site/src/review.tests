@@ -3,6 +3,7 @@ import test_tabs { BoundingBox, BrowserTab, css, open_tab }
 import ./catalog { Venue }
 import ./helpers { figures, perfect_route, ride_to, save_night }
 import ./hotel { Height, Hotel, Spares }
+import ./night { replay }
 import ./plan { Plan }
 
 with test_tabs
@@ -187,29 +188,36 @@ test "a night that's lost in an extreme hotel is reviewed too" {
   expect (tab.attribute(css(".your-line"), "d") else "").ends_with("H602")
 }
 
+// A night of random trips in a random hotel, up to where nothing more can be tested.
+fn drawn_night(edit rng: random.Rng) -> Night {
+  // Small charges are the likeliest to upset a scale, so they're drawn as often as large ones.
+  most_charge = if rng.below(2) == 0 { 2 } else { 60 }
+  per_floor = rng.below(4)
+  least_per_trip = if per_floor == 0 { 1 } else { 0 }
+  hotel = Hotel {
+    floors: 4 + rng.below(37),
+    cards: 1 + rng.below(4),
+    per_floor,
+    per_trip: least_per_trip + rng.below(most_charge + 1 - least_per_trip),
+    per_return: rng.below(most_charge + 1),
+  }
+
+  var played = Night(Frozen.of(Plan(hotel)))
+  while played.can_test(played.position.highest) {
+    top = if rng.below(8) == 0 { played.position.highest } else { played.position.reach() }
+    expect played.try_card(top - rng.below(top - played.position.lowest))
+  }
+
+  played
+}
+
 test "any finished night in any hotel is reviewed whole" {
   set_time_limit(3m)
   var rng = random.new(each(0..4))
   tab = open_tab("/")
   for _ in 0..10 {
-    // Small charges are the likeliest to upset a scale, so they're drawn as often as large ones.
-    most_charge = if rng.below(2) == 0 { 2 } else { 60 }
-    per_floor = rng.below(4)
-    least_per_trip = if per_floor == 0 { 1 } else { 0 }
-    hotel = Hotel {
-      floors: 4 + rng.below(37),
-      cards: 1 + rng.below(4),
-      per_floor,
-      per_trip: least_per_trip + rng.below(most_charge + 1 - least_per_trip),
-      per_return: rng.below(most_charge + 1),
-    }
-
-    var played = Night(Frozen.of(Plan(hotel)))
-    while played.can_test(played.position.highest) {
-      top = if rng.below(8) == 0 { played.position.highest } else { played.position.reach() }
-      expect played.try_card(top - rng.below(top - played.position.lowest))
-    }
-
+    played = drawn_night(edit rng)
+    hotel = played.plan.hotel
     route = played.trips.map(trip => Int(trip.floor))
     save_night(tab, hotel, route, named: played.position.lowest)
     expect tab.count(css(".verdict h2")) == 1 and tab.count(css(".fork")) == hotel.floors
@@ -366,5 +374,37 @@ test "the player's bubbles leave the tree's numbers whole at floors 5 and 29" {
   for floor in [5, 29] {
     number = tab.bounding_box(css(".fork[data-floor='{floor}'] text"))
     expect not number.overlaps(tab.bounding_box(css(".stop[data-floor='{floor}'] rect")))
+  }
+}
+
+test "in any night, no bubble of the player's hides part of a number or a label" {
+  set_time_limit(3m)
+  width = each(390, 1366)
+
+  // These crowd the drawing's left edge, its right edge, and the labels beyond that.
+  var nights: List<(Hotel, List<Int>)> = [
+    (slowest_hotel(40, 1), [2]),
+    (slowest_hotel(40, 1), List.filled_by(38, index => index + 1) + [40]),
+    (Venue.grand.hotel(), [30, 29, 1, 2, 3, 4]),
+  ]
+
+  var rng = random.new(width)
+  for _ in 0..12 {
+    played = drawn_night(edit rng)
+    nights.push((played.plan.hotel, played.trips.map(trip => Int(trip.floor))))
+  }
+
+  tab = open_tab("/")
+  tab.resize(width, 800)
+  for (hotel, route) in nights {
+    limit = replay(Frozen.of(Plan(hotel)), route.map(floor => Floor(floor))).position.lowest
+    save_night(tab, hotel, route, named: limit)
+    expect half_hidden(tab) == []
+
+    // Nor is a number pushed off the drawing, or a bubble of the tree's onto the labels.
+    (tree, label) = (tab.bounding_box(css(".tree")), tab.bounding_boxes(css(".leaf .limit"))[0])
+    for box in tab.bounding_boxes(css(".fork rect")) {
+      expect tree.x <= box.x + 1.0 and box.x + box.width <= label.x
+    }
   }
 }
