@@ -10,6 +10,10 @@ const top_margin = 40
 const left_margin = 22
 const label_width = 118
 const tick_width = 60
+const bubble_width = 24
+
+// A number is clear of a bubble once their middles are this far apart.
+const clearance = 22
 
 data Frame { width: Int, floors: Int, minutes: Int }
 
@@ -34,6 +38,18 @@ fn Frame.line(self, path: Path, last_floor: Int) -> Text {
   }
 
   line + @elbow(path.stops.last(), last_floor, path.minutes)
+}
+
+// How far a fork's number has to move sideways, to be clear of the player's bubble on that floor.
+// If the two are in the very same place, the player's stands for both.
+fn Frame.sidestep(self, fork: Fork, yours: Path) -> Int {
+  stop = yours.stops.first_where(stop => stop.floor == fork.floor) else return 0
+  (x, cover) = (@x(fork.minute), @x(stop.minute))
+  if x == cover or (x - cover).abs() >= clearance { return 0 }
+
+  // It keeps to its own side, unless that would take it off the drawing or onto the labels.
+  (left, right) = (cover - clearance, cover + clearance)
+  if (x < cover and left >= bubble_width / 2) or right > @x(@minutes) { left - x } else { right - x }
 }
 
 // `best` has a path for each limit, and the one for `traced` is picked out.
@@ -77,6 +93,7 @@ pub view Tree(night: Night, best: [Path], traced: Floor, width: Int, on.trace: F
         frame={frame}
         floor={fork.floor}
         minute={fork.minute}
+        shift={frame.sidestep(fork, yours)}
       />
     }
     for stop in yours.stops {
@@ -92,10 +109,11 @@ view YourLine(frame: Frame, path: Path) {
   <path class="your-line" d={frame.line(path, last_floor)}/>
 }
 
-view Bubble(frame: Frame, floor: Int, minute: Int, ...g) {
+// A bubble stays at its minute, and stretches to hold a number that's shifted.
+view Bubble(frame: Frame, floor: Int, minute: Int, shift: Int = 0, ...g) {
   <g ... data-floor={floor} transform="translate({frame.x(minute)} {frame.y(floor)})">
-    <rect x="-12" y="-8.5" width="24" height="17" rx="8.5"/>
-    <text>"{floor}"</text>
+    <rect x={min(shift, 0) - bubble_width / 2} y="-8.5" width={bubble_width + shift.abs()} height="17" rx="8.5"/>
+    <text x={shift}>"{floor}"</text>
   </g>
 }
 
@@ -103,7 +121,7 @@ view Bubble(frame: Frame, floor: Int, minute: Int, ...g) {
 view Leaf(frame: Frame, limit: Int, path: Path, is_traced: Bool, on.trace) {
   last = path.stops.last() else return
   (x, y) = (frame.x(path.minutes), frame.y(limit))
-  labels = frame.width - label_width + 10
+  labels = frame.width - label_width + bubble_width / 2 + 2
 
   <g class="leaf" class.traced={is_traced} data-limit={limit} on.pointerenter={on.trace()}>
     <rect class="lane" y={y - row_height / 2} width={frame.width} height={row_height} rx="4"/>
