@@ -408,3 +408,13 @@ test "in any night, no bubble of the player's hides part of a number or a label"
     }
   }
 }
+
+test "a long night's chart keeps the target's label apart from the dawn's" {
+  width = each(390, 1366)
+  tab = open_tab("/")
+  tab.resize(width, 800)
+  save_night(tab, slowest_hotel(40, 1), [1, 2, 9])
+  expect tab.texts(css(".lesson h3")) == ["Trip 3: why floor 3?"]
+  target = tab.bounding_box(css(".options text", text: "target 2700"))
+  expect not target.overlaps(tab.bounding_box(css(".options text", text: "dawn 2730")))
+}
