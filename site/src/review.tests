@@ -377,6 +377,12 @@ test "the player's bubbles leave the tree's numbers whole at floors 5 and 29" {
   }
 }
 
+// If the route doesn't end the night, the lowest limit that's left is named.
+fn save_finished_night(tab: BrowserTab, hotel: Hotel, route: [Int]) {
+  played = replay(Frozen.of(Plan(hotel)), route.map(floor => Floor(floor)))
+  save_night(tab, hotel, route, named: played.position.lowest)
+}
+
 test "in any night, no bubble of the player's hides part of a number or a label" {
   set_time_limit(3m)
   width = each(390, 1366)
@@ -397,8 +403,7 @@ test "in any night, no bubble of the player's hides part of a number or a label"
   tab = open_tab("/")
   tab.resize(width, 800)
   for (hotel, route) in nights {
-    limit = replay(Frozen.of(Plan(hotel)), route.map(floor => Floor(floor))).position.lowest
-    save_night(tab, hotel, route, named: limit)
+    save_finished_night(tab, hotel, route)
     expect half_hidden(tab) == []
 
     // Nor is a number pushed off the drawing, or a bubble of the tree's onto the labels.
@@ -417,4 +422,41 @@ test "a long night's chart keeps the target's label apart from the dawn's" {
   expect tab.texts(css(".lesson h3")) == ["Trip 3: why floor 3?"]
   target = tab.bounding_box(css(".options text", text: "target 2700"))
   expect not target.overlaps(tab.bounding_box(css(".options text", text: "dawn 2730")))
+}
+
+test "on any trip's chart, the target and dawn are whole, in order and clear of all other text" {
+  set_time_limit(3m)
+  width = each(320, 1366)
+
+  // These put the two lines together at the chart's top and at its foot, and then far apart.
+  var nights: List<(Hotel, List<Int>)> = [
+    (slowest_hotel(40, 1), [1, 2, 9]),
+    (slowest_hotel(40, 2), [40, 39]),
+    (slowest_hotel(20, 2), [20, 19]),
+    (quickest_hotel(4, 1), [4]),
+  ]
+
+  var rng = random.new(width)
+  for _ in 0..8 {
+    played = drawn_night(edit rng)
+    nights.push((played.plan.hotel, played.trips.map(trip => Int(trip.floor))))
+  }
+
+  tab = open_tab("/")
+  tab.resize(width, 800)
+  for (hotel, route) in nights {
+    save_finished_night(tab, hotel, route)
+    for number in [1, route.size] {
+      tab.click("Trip {number}")
+      target = tab.bounding_box(css(".options .target text"))
+      dawn = tab.bounding_box(css(".options .dawn text"))
+      expect dawn.y + dawn.height <= target.y
+
+      others = tab.bounding_boxes(css(".option text, .options :is(.best, .you) text"))
+      for label in [target, dawn] {
+        expect is_inside(label, tab.bounding_box(css(".options")))
+        expect not others.any(other => other.overlaps(label))
+      }
+    }
+  }
 }
