@@ -6,6 +6,7 @@ const chart_width = 440
 const axis_width = 66
 const plot_top = 34
 const plot_height = 160
+const label_height = 17
 
 data Scales { first_floor: Int, floor_count: Int, earliest: Int, latest: Int }
 
@@ -33,14 +34,18 @@ fn Scales.y(self, minute: Int) -> Int {
 pub view OptionsChart(lesson: Lesson, target: Int, dawn: Int) {
   scales = scales_for(lesson.options, target, dawn)
 
+  // In a long night the two lines nearly meet, so the dawn's label moves up to make room.
+  target_label_y = scales.y(target) + 8
+  dawn_label_y = min(scales.y(dawn) - 1, target_label_y - label_height)
+
   <svg
     class="options"
     viewBox="0 0 {chart_width} {plot_top + plot_height + 48}"
     role="img"
     aria-label="When the night would end, for each floor that trip {lesson.number} could have tested"
   >
-    <Level class="target" y={scales.y(target)} label="target {target}" label_offset={8}/>
-    <Level class="dawn" y={scales.y(dawn)} label="dawn {dawn}" label_offset={-1}/>
+    <Level class="target" y={scales.y(target)} label="target {target}" label_y={target_label_y}/>
+    <Level class="dawn" y={scales.y(dawn)} label="dawn {dawn}" label_y={dawn_label_y}/>
     <Callout
       class="best"
       x={scales.x(lesson.best_floor)}
@@ -52,10 +57,10 @@ pub view OptionsChart(lesson: Lesson, target: Int, dawn: Int) {
   </svg>
 }
 
-view Level(y: Int, label: Str, label_offset: Int, ...g) {
+view Level(y: Int, label: Str, label_y: Int, ...g) {
   <g ...>
     <path d="M{axis_width} {y}H{chart_width}"/>
-    <text y={y + label_offset}>{label}</text>
+    <text y={label_y}>{label}</text>
   </g>
 }
 
