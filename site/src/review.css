@@ -30,8 +30,12 @@ p, li { margin: 0 }
 .steps li { padding: 0.15rem 0.55rem; border-radius: 1rem; font-weight: 600; white-space: nowrap }
 .steps [class] { background: color-mix(in srgb, var(--tone) 16%, transparent); color: var(--tone) }
 
-/* The total stays at the edge, and a long route fades out and scrolls beneath it. */
-.steps li:last-child { position: sticky; right: 0; padding-inline: 1.3rem 0; border-radius: 0; background: linear-gradient(to right, transparent, var(--night) 1rem) }
+/* The total stays at the edge, and a long route scrolls beneath it. */
+.steps li:last-child { position: sticky; right: 0; padding-inline: 1.3rem 0; border-radius: 0; background: linear-gradient(to right, transparent, var(--night) 0.3rem); container-type: scroll-state }
+
+@container scroll-state(stuck: right) {
+  .steps li::before { content: "…"; position: absolute; left: 0.2rem; color: var(--muted-foreground) }
+}
 
 .lesson { display: grid; gap: 0.6rem; margin-top: 0.6rem; padding: 1.1rem; border-radius: 10px; background: var(--panel) }
 h3 { font-size: 1.35rem }
