@@ -265,3 +265,30 @@ test "agreeing to give up one night doesn't give up another tab's new one" {
   first.click("Keep playing")
   expect not is_asking(first) and first.stored(:local, "night") == elsewhere
 }
+
+test "a hint for the floor that's already picked makes the night practice" {
+  set_time_limit(2m)
+  tab = open_tab("/")
+  tab.type("Floor", "16")
+  tab.click("Hint")
+  expect tab.has_text(css(".narration"), "The day porter's note says to try floor 16.")
+  expect tab.texts(css(".venue-name")) == ["The Grand · practice"]
+  ride_to(tab, perfect_route)
+  tab.click("Name floor 20 as the limit")
+  expect tab.texts(css(".verdict h2")) == ["A perfect night"] and tab.count(css(".rating")) == 0
+  expect tab.stored(:local, "records") is none
+}
+
+test "whichever floor is picked, a hint is answered and the night is saved as practice" {
+  set_time_limit(3m)
+  (trips, lowest, highest) = each((0, 0, 30), (1, 16, 30), (2, 16, 21), (5, 20, 21))
+  (grand, floors) = (Venue.grand.hotel(), perfect_route[..trips])
+  tab = open_tab("/")
+  for picked in lowest..=highest {
+    save_night(tab, grand, floors)
+    tab.type("Floor", "{picked}")
+    if picked % 2 == 0 { tab.click("Hint") } else { tab.press("h") }
+    expect tab.has_text(css(".narration"), "says to try floor {perfect_route[trips]}.")
+    expect tab.stored(:local, "night") == night_text(grand, floors, is_practice: true)
+  }
+}
