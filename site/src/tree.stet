@@ -49,7 +49,11 @@ fn Frame.sidestep(self, fork: Fork, yours: Path) -> Int {
 
   // It keeps to its own side, unless that would take it off the drawing or onto the labels.
   (left, right) = (cover - clearance, cover + clearance)
-  if (x < cover and left >= bubble_width / 2) or right > @x(@minutes) { left - x } else { right - x }
+  if (x < cover and left >= bubble_width / 2) or right > @x(@minutes) {
+    left - x
+  } else {
+    right - x
+  }
 }
 
 // `best` has a path for each limit, and the one for `traced` is picked out.
@@ -112,7 +116,13 @@ view YourLine(frame: Frame, path: Path) {
 // A bubble stays at its minute, and stretches to hold a number that's shifted.
 view Bubble(frame: Frame, floor: Int, minute: Int, shift: Int = 0, ...g) {
   <g ... data-floor={floor} transform="translate({frame.x(minute)} {frame.y(floor)})">
-    <rect x={min(shift, 0) - bubble_width / 2} y="-8.5" width={bubble_width + shift.abs()} height="17" rx="8.5"/>
+    <rect
+      x={min(shift, 0) - bubble_width / 2}
+      y="-8.5"
+      width={bubble_width + shift.abs()}
+      height="17"
+      rx="8.5"
+    />
     <text x={shift}>"{floor}"</text>
   </g>
 }
