@@ -13,6 +13,7 @@ import ./session
 import ./sky { Sky }
 import ./sound
 import ./status { Status }
+import ./strategy
 import ./tower { Tower }
 import ./verdict { Verdict }
 import ./words
@@ -23,6 +24,14 @@ claim never uses Storage.set except [session.save, records.note, designs.remembe
 // A hint is shown only once the night has been saved as practice.
 claim before session.advise(_) {
   any session.save(next) returned true { next.is_practice }
+}
+
+// No other code works out a hint, so take_hint's claim covers them all.
+claim never uses strategy.hint except [session.take_hint]
+
+// The stars are told truly whether the night that was saved is practice.
+claim before records.note(_, is_practice) {
+  any session.save(next) returned true { next.is_practice == is_practice }
 }
 
 // A night counts as given up only once the player has been asked, and has agreed.
@@ -69,7 +78,12 @@ view Page() {
     }
     if @sheet == :rules { <Help hotel={session.hotel} on.close={@sheet = none}/> }
     if @sheet == :hotels {
-      <Directory current={session.hotel} on.pick={check_in(value)} on.design={check_in(value, is_design: true)} on.close={@sheet = none}/>
+      <Directory
+        current={session.hotel}
+        on.pick={check_in(value)}
+        on.design={check_in(value, is_design: true)}
+        on.close={@sheet = none}
+      />
     }
     <dialog.ConfirmDialog/>
     <tooltips.Tooltips/>

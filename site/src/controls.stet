@@ -37,7 +37,7 @@ view Moves() {
     <button
       data-tip="Shows the best floor. The night then earns no stars."
       disabled={session.is_riding}
-      on.click={session.take_hint()}
+      on.click={session.ask_for_hint()}
     >
       "Hint"
     </button>

@@ -27,6 +27,6 @@ pub fn press(event: KeyEvent) {
     :down => session.choose(session.chosen - 1)
     :ride => session.ride()
     :name => session.name_limit()
-    :hint => session.take_hint()
+    :hint => session.ask_for_hint()
   }
 }

@@ -71,7 +71,7 @@ pub action name_limit() {
   // Another tab may have played on while the question was open.
   if @moves.value != asked_about or not save(asked_about.with_name(floor)) { return }
   if @position.is_solved() { sound.fanfare() }
-  records.note(@night, @is_practice)
+  records.note(@night, asked_about.is_practice)
 }
 
 fn confirm_guess() -> Bool {
@@ -84,8 +84,14 @@ fn confirm_guess() -> Bool {
   )
 }
 
-pub fn take_hint() {
-  if @is_riding { return }
+pub fn ask_for_hint() {
+  if not @is_riding { take_hint() }
+}
+
+fn take_hint() {
+  // If there's a best floor, the night is saved as practice. Even a refusal could give it away.
+  claim if (old @moves.value).with_hint(old @night) is some((_, hinted)) { save(hinted) called }
+
   (floor, hinted) = @moves.value.with_hint(@night) else return
   if save(hinted) { advise(floor) }
 }
