@@ -292,3 +292,18 @@ test "whichever floor is picked, a hint is answered and the night is saved as pr
     expect tab.stored(:local, "night") == night_text(grand, floors, is_practice: true)
   }
 }
+
+test "a hint isn't answered if a reload would bring the night back as one that counts" {
+  tab = open_tab("/")
+  ride_to(tab, [16])
+  tab.set_storage_full(true)
+  tab.click("Hint")
+  expect not tab.has_text(css(".narration"), "day porter") and tab.is_visible("Test floor 23")
+  expect tab.is_visible("Your changes couldn't be saved on this device.")
+
+  tab.set_storage_full(false)
+  tab.click("Hint")
+  expect tab.has_text(css(".narration"), "day porter")
+  tab.reload()
+  expect tab.texts(css(".venue-name")) == ["The Grand · practice"]
+}
