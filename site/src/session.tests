@@ -307,3 +307,21 @@ test "a hint isn't answered if a reload would bring the night back as one that c
   tab.reload()
   expect tab.texts(css(".venue-name")) == ["The Grand · practice"]
 }
+
+test "whenever storage fills up, no trip of a hinted night comes back in one that counts" {
+  set_time_limit(2m)
+
+  // Storage is full from just before this step, if there is one.
+  (full_from, is_hinted_early) = (each(0..4), each(false, true))
+  tab = open_tab("/")
+  if is_hinted_early { tab.click("Hint") }
+  for step in 0..3 {
+    if step == full_from { tab.set_storage_full(true) }
+    if step < 2 { ride_to(tab, [perfect_route[step]]) } else { tab.click("Hint") }
+  }
+
+  is_answered = tab.has_text(css(".narration"), "day porter")
+  tab.reload()
+  counts_again = tab.count(css(".piece")) > 0 and tab.texts(css(".venue-name")) == ["The Grand"]
+  expect is_answered == not counts_again
+}
