@@ -1,4 +1,5 @@
 // The night that's being played. Only the player's moves are saved, and the rules replay them.
+import json
 import storage
 import widgets/dialog
 import ./catalog { Venue }
@@ -16,7 +17,8 @@ const ride_time = 900ms
 // A dead card is left in the door for a moment, before the porter carries it down.
 const mourning_time = 600ms
 
-live moves = storage.slot("night", Moves(Venue.grand.hotel()), on.outside_change: settle())
+const storage_key = "night"
+live moves = storage.slot(storage_key, Moves(Venue.grand.hotel()), on.outside_change: settle())
 
 pub live hotel = @moves.value.hotel
 live plan = Frozen.of(Plan(@hotel))
@@ -93,7 +95,13 @@ fn take_hint() {
   claim if (old @moves.value).with_hint(old @night) is some((_, hinted)) { save(hinted) called }
 
   (floor, hinted) = @moves.value.with_hint(@night) else return
-  if save(hinted) { advise(floor) }
+  if save(hinted) and not would_count_after_reload() { advise(floor) }
+}
+
+// If the browser has refused a save, it may still hold the trips from before the hint.
+fn would_count_after_reload() -> Bool {
+  text = Storage.get(:local, storage_key) else return false
+  json.try_decode<Moves>(text) is some(kept) and not kept.is_practice and not kept.floors.is_empty()
 }
 
 fn advise(floor: Floor) { (@wanted, @advice) = (floor, floor) }
