@@ -149,12 +149,17 @@ pub fn Night.ending(self) -> Ending? {
 pub fn Night.is_under_way(self) -> Bool {
   claim result
     == (@trips.size > 0 and not @position.is_stranded() and @spent < @dawn() and @named is none)
+  claim never panics
+  claim terminates
 
   not @trips.is_empty() and @ending() is none
 }
 
 // Whether this is the same night as `earlier`, perhaps with more trips.
 pub fn Night.continues(self, earlier: Night) -> Bool {
+  claim never panics
+  claim terminates
+
   @plan.hotel == earlier.plan.hotel
     and earlier.trips.size <= @trips.size
     and @trips[..earlier.trips.size] == earlier.trips
