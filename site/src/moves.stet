@@ -38,6 +38,18 @@ pub fn Moves.accept(edit self, seen: Moves, next: Moves) -> Bool {
   true
 }
 
+// Whether the player has made a trip, taken a hint or named a limit.
+pub fn Moves.has_begun(self) -> Bool { self != Moves(@hotel) }
+
+// Whether these are `earlier` with more moves made, and not a fresh night or one that has gone back.
+pub fn Moves.goes_on_from(self, earlier: Moves) -> Bool {
+  @has_begun()
+    and @hotel == earlier.hotel
+    and earlier.named is none
+    and earlier.floors.size <= @floors.size
+    and @floors[..earlier.floors.size] == earlier.floors
+}
+
 // Adds a trip to `night`, which is what these moves have led to.
 pub fn Moves.with_trip(self, night: Night, floor: Floor) -> Moves {
   claim result == Moves { ..self, floors: result.floors }

@@ -1,0 +1,157 @@
+// The night that's being played and the logbook. They're saved as one value, so that no tab and no
+// reload can see a shift's move without what it did to the date's one try.
+import format
+import json { Json }
+import ./daily { Day, hotel_on }
+import ./hotel { Hotel }
+import ./logbook { Logbook, Score, score_of }
+import ./moves { Moves }
+import ./night { replay }
+import ./plan { Plan }
+
+pub type Journal {
+  // It's flat, so a night that was saved before there were shifts reads as a journal.
+  night: format.Flat<Moves>,
+  // The date whose hotel the night was opened as.
+  opened_as: Day? = none,
+  // The date whose shift the night is. It stays after the result, until the night is replaced.
+  pub readonly shift: Day? = none,
+  pub readonly logbook: Logbook = Logbook(),
+  // The dates that have no try, since they came while a night that had begun in their hotel was
+  // still on the page.
+  spoiled: List<Day> = [],
+}
+
+pub Journal is Json { omits_defaults = true }
+
+pub fn Journal.new(hotel: Hotel) -> Journal { Journal { night: format.Flat(Moves(hotel)) } }
+
+pub fn Journal.moves(self) -> Moves { @night.value }
+
+// The date whose hotel the night is in. It's none in the six hotels, and in the player's own.
+pub fn Journal.day(self, today: Day?) -> Day? {
+  if @shift is not none { return @shift }
+  if today is some(day) and hotel_on(day) == @moves().hotel { today } else { @opened_as }
+}
+
+pub fn Journal.has_had_shift(self, day: Day) -> Bool {
+  @shift == day or @logbook.score_on(day) is not none
+}
+
+pub fn Journal.is_shift_under_way(self) -> Bool {
+  @shift is some(day) and @logbook.score_on(day) is none
+}
+
+pub fn Journal.has_try(self, today: Day) -> Bool {
+  not @has_had_shift(today) and not @spoiled.has(today) and not gives_away(@moves(), today)
+}
+
+// Whether a night has an answer, a hint or a review to show for a date's hotel.
+fn gives_away(moves: Moves, day: Day) -> Bool { moves.hotel == hotel_on(day) and moves.has_begun() }
+
+// Whether the next move would begin today's shift.
+pub fn Journal.is_before_shift(self, today: Day?) -> Bool {
+  today is some(day) and @moves().hotel == hotel_on(day) and @has_try(day)
+}
+
+pub fn Journal.is_practice(self, today: Day?) -> Bool {
+  @moves().is_practice
+    or (@day(today) is not none and @shift is none and not @is_before_shift(today))
+}
+
+// Saves `next`, which was made in a tab that showed `seen`. A fresh night in a date's hotel comes
+// with that date. Returns false if another tab has played on, and this one has to catch up first.
+pub fn Journal.accept(edit self, seen: Journal, next: Moves, opened_as: Day?, today: Day?) -> Bool {
+  proved require next.is_practice or not seen.moves().is_practice or not next.has_begun()
+
+  spec was = old self
+  spec goes_on = next.goes_on_from(was.moves())
+
+  // A move is accepted only in the night that it was made in. A fresh night always is, unless it
+  // would give up a shift that the tab hasn't seen.
+  claim result
+    == if was.is_shift_under_way() {
+      was.moves() == seen.moves() and was.shift == seen.shift
+    } else {
+      was.moves() == seen.moves() or not next.has_begun()
+    }
+
+  claim if result { @moves() == next } else { identical(self, was) }
+
+  // The shift is the first night with a move in today's hotel, and it keeps that date.
+  claim if result {
+    @shift
+      == if not goes_on {
+        none
+      } else if was.shift is none and was.is_before_shift(today) {
+        today
+      } else {
+        was.shift
+      }
+  }
+
+  // A date gets its result from its own shift, by how that ends or by its being replaced.
+  claim every day: Day {
+    if result and was.logbook.score_on(day) is none {
+      @logbook.score_on(day)
+        == if @shift == day {
+          score_after(next)
+        } else if was.shift == day {
+          some(Score.lost(:gave_up))
+        } else {
+          none
+        }
+    }
+  }
+
+  // A result never changes, and a date never has a second shift.
+  claim every day: Day {
+    was.logbook.score_on(day) is none or @logbook.score_on(day) == was.logbook.score_on(day)
+  }
+
+  claim every day: Day {
+    if was.has_had_shift(day) {
+      @has_had_shift(day) and (@shift != day or (was.shift == day and (goes_on or not result)))
+    }
+  }
+
+  // Today's try lasts just until a night on the page gives away anything about today's hotel.
+  claim if result and today is some(day) {
+    @has_try(day)
+      == (was.has_try(day) and not gives_away(seen.moves(), day) and not gives_away(next, day))
+  }
+
+  claim never panics
+  claim terminates
+
+  if @is_shift_under_way() and (@moves() != seen.moves() or @shift != seen.shift) { return false }
+  before = @moves()
+  var after = before
+  if not after.accept(seen.moves(), next) { return false }
+
+  if not next.goes_on_from(before) {
+    if @shift.take() is some(day) { @logbook.enter(day, :lost(:gave_up)) }
+  } else if @shift is none and @is_before_shift(today) {
+    @shift = today
+  }
+
+  if @shift is some(day) and score_after(next) is some(score) { @logbook.enter(day, score) }
+  if today is some(day)
+      and not @has_had_shift(day)
+      and not @spoiled.has(day)
+      and (gives_away(before, day) or gives_away(seen.moves(), day) or gives_away(next, day)) {
+    @spoiled.push(day)
+  }
+
+  @night = format.Flat(after)
+  if not next.has_begun() { @opened_as = opened_as }
+
+  // A design that equals today's hotel keeps today's date after midnight.
+  @opened_as = @day(today)
+  true
+}
+
+fn score_after(moves: Moves) -> Score? {
+  night = replay(Frozen.of(Plan(moves.hotel)), moves.floors, named: moves.named)
+  score_of(night, moves.is_practice)
+}
