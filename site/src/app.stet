@@ -2,6 +2,7 @@ import icons { Icon }
 import widgets/dialog
 import widgets/tooltips
 import ./controls { Controls }
+import ./daily { Day }
 import ./designs
 import ./directory { Directory }
 import ./help { Help }
@@ -45,12 +46,12 @@ view Page() {
   var sheet: Sheet? = none
 
   // The directory stays open if the player declines, so a design isn't lost.
-  action check_in(hotel: Hotel, is_design: Bool = false) {
+  action check_in(hotel: Hotel, day: Day? = none, is_design: Bool = false) {
     skip if running
 
     is_being_played = session.night.is_under_way() and hotel == session.hotel
     if not is_being_played {
-      if not await session.start(hotel) { return }
+      if not await session.start(hotel, day) { return }
       if is_design { designs.remember(hotel) }
     }
 
@@ -61,7 +62,9 @@ view Page() {
     <div class="stage" id="stage">
       <Sky progress={min(1.0, F64(session.night.spent) / F64(session.night.dawn()))}/>
       <Masthead on.open={@sheet = value}/>
-      <div class="board"><Status night={session.night} is_practice={session.is_practice}/></div>
+      <div class="board">
+        <Status night={session.night} day={session.day} is_practice={session.is_practice}/>
+      </div>
       <Tower/>
       <div class="desk">
         if session.night.ending() is some(ending) {
@@ -81,6 +84,7 @@ view Page() {
       <Directory
         current={session.hotel}
         on.pick={check_in(value)}
+        on.pick_day={check_in(daily.hotel_on(value), day: value)}
         on.design={check_in(value, is_design: true)}
         on.close={@sheet = none}
       />
@@ -105,7 +109,7 @@ view Masthead(on.open: Sheet) {
       <button class="ghost small" on.click={on.open(:hotels)}>
         <Icon name={icons.building_2}/>"Hotels"
       </button>
-      <button class="ghost small" on.click={_ = await session.start(session.hotel)}>
+      <button class="ghost small" on.click={_ = await session.start(session.hotel, session.day)}>
         <Icon name={icons.rotate_ccw}/>"Start over"
       </button>
       <button class="ghost small" aria-pressed={sound.is_on} on.click={sound.toggle()}>

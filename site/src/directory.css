@@ -23,6 +23,8 @@ h3 { grid-column: 1 / -1; font-size: 1.25rem }
   white-space: normal;
 }
 
+.tonight { grid-column: 1 / -1 }
+.tonight strong { color: var(--brass) }
 .venue:hover { background: var(--secondary) }
 .venue[aria-current] { border-color: var(--brass) }
 .venue strong { font: 1.2rem var(--font-heading) }

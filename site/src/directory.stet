@@ -2,14 +2,16 @@
 import icons { Icon }
 import widgets/dialog
 import ./catalog { Venue }
+import ./daily { Day }
 import ./designs
 import ./hotel { Charge, Height, Hotel, Pace, Spares }
 import ./plan { Plan }
 import ./records
 import ./stars { Stars }
+import ./today
 import ./words
 
-pub view Directory(current: Hotel, on.pick: Hotel, on.design: Hotel, on.close) {
+pub view Directory(current: Hotel, on.pick: Hotel, on.pick_day: Day, on.design: Hotel, on.close) {
   <dialog.Dialog class="directory" aria-label="Hotels" on.close={on.close()}>
     <header>
       <h2>"Where are you working tonight?"</h2>
@@ -18,6 +20,9 @@ pub view Directory(current: Hotel, on.pick: Hotel, on.design: Hotel, on.close) {
       </button>
     </header>
     <div class="venues">
+      if today.day is some(day) {
+        <Tonight day={day} current={current} on.pick={on.pick_day(day)}/>
+      }
       for venue in Venue.all {
         <button
           class="plain venue"
@@ -28,12 +33,34 @@ pub view Directory(current: Hotel, on.pick: Hotel, on.design: Hotel, on.close) {
           <strong>{venue.title}</strong>
           <Stars count={records.stars_at(venue)}/>
           <span class="blurb">{catalog.blurb(venue)}</span>
-          <small>"{venue.floors} floors · {venue.cards} cards"</small>
+          <Particulars hotel={venue.hotel()}/>
         </button>
       }
     </div>
     <Designer first={designs.latest else current} on.pick={on.design(value)}/>
   </dialog.Dialog>
+}
+
+view Tonight(day: Day, current: Hotel, on.pick) {
+  <button
+    class="plain venue tonight"
+    aria-label="Tonight's hotel"
+    aria-current={if daily.hotel_on(day) == current { "true" }}
+    on.click={on.pick()}
+  >
+    <strong>"Tonight's hotel"</strong>
+    <span>"{daily.date_of(day)}"</span>
+    <span class="blurb">"The same for everyone, and you get one try."</span>
+    <Particulars hotel={daily.hotel_on(day)}/>
+  </button>
+}
+
+view Particulars(hotel: Hotel) {
+  <small>
+    "{hotel.floors} floors · {hotel.cards} cards"
+    <br/>
+    "{hotel.per_trip} a trip · {hotel.per_floor} a floor · {hotel.per_return} at the desk"
+  </small>
 }
 
 view Designer(first: Hotel, on.pick: Hotel) {

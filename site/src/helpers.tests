@@ -1,5 +1,7 @@
+import clock { FakeClock }
 import json
 import test_tabs { BrowserTab, css, wait }
+import time
 import ./hotel { Hotel }
 
 // One of the best routes in the first hotel. It finds that the limit is floor 20.
@@ -30,7 +32,7 @@ pub fn set_dials(tab: BrowserTab, amounts: [Int]) {
 // The minutes spent, the target and dawn.
 pub fn figures(tab: BrowserTab) -> List<Text> { tab.texts(css(".status-board dd")) }
 
-// A night in which these floors have been tested, as it's kept in the browser.
+// A night in which these floors have been tested, as it's kept in a browser that has had no shifts.
 pub fn night_text(
   hotel: Hotel,
   floors: [Int],
@@ -38,11 +40,32 @@ pub fn night_text(
   is_practice: Bool = false,
 ) -> Text {
   tested = floors.map(floor => "{floor}").join(",")
+  logbook = `"logbook":{"scores":[]}`
   name = if named is some(floor) { "\"named\":{floor}," } else { "" }
-  "\{\"hotel\":{json.encode(hotel)},\"floors\":[{tested}],{name}\"is_practice\":{is_practice}}"
+  "\{\"hotel\":{json.encode(hotel)},\"floors\":[{tested}],{name}\"is_practice\":{is_practice},{logbook}}"
 }
 
 // Saves such a night, as another tab would.
 pub fn save_night(tab: BrowserTab, hotel: Hotel, floors: [Int], named: Int? = none) {
   tab.store(:local, "night", night_text(hotel, floors, named: named))
+}
+
+// The best route in the hotel of 2027-03-01, the date on which a test begins. It finds floor 15.
+pub const tonights_route: List<Int> = [15, 21, 17, 16]
+
+pub fn pick(tab: BrowserTab, title: Str) {
+  tab.click("Hotels")
+  tab.click(title)
+}
+
+pub fn win(tab: BrowserTab, floors: [Int], limit: Int) {
+  ride_to(tab, floors)
+  tab.click("Name floor {limit} as the limit")
+}
+
+// What's written beside the clock.
+pub fn place(tab: BrowserTab) -> Text { tab.texts(css(".venue-name"))[0] }
+
+pub fn clock_at(moment: Str) -> FakeClock {
+  FakeClock { ms: (time.parse(moment) else panic("a moment")).ms() }
 }

@@ -41,7 +41,8 @@ pub fn Moves.accept(edit self, seen: Moves, next: Moves) -> Bool {
 // Whether the player has made a trip, taken a hint or named a limit.
 pub fn Moves.has_begun(self) -> Bool { self != Moves(@hotel) }
 
-// Whether these are `earlier` with more moves made, and not a fresh night or one that has gone back.
+// Whether these are `earlier` with more moves made, and not a fresh night or one that has gone
+// back.
 pub fn Moves.goes_on_from(self, earlier: Moves) -> Bool {
   @has_begun()
     and @hotel == earlier.hotel

@@ -3,12 +3,15 @@ import json
 import storage
 import widgets/dialog
 import ./catalog { Venue }
+import ./daily { Day }
 import ./hotel { Floor, Hotel }
+import ./journal { Journal }
 import ./moves { Moves, rewound }
 import ./night { Night, replay }
 import ./plan { Plan }
 import ./records
 import ./sound
+import ./today
 import ./words
 
 // The elevator's transition in tower.css has to fit in this.
@@ -18,13 +21,16 @@ const ride_time = 900ms
 const mourning_time = 600ms
 
 const storage_key = "night"
-live moves = storage.slot(storage_key, Moves(Venue.grand.hotel()), on.outside_change: settle())
+live saved = storage.slot(storage_key, Journal(Venue.grand.hotel()), on.outside_change: settle())
 
-pub live hotel = @moves.value.hotel
+pub live journal = @saved.value
+live moves = @journal.moves()
+pub live hotel = @moves.hotel
 live plan = Frozen.of(Plan(@hotel))
-pub live night = replay(@plan, @moves.value.floors, named: @moves.value.named)
+pub live night = replay(@plan, @moves.floors, named: @moves.named)
 pub live position = @night.position
-pub live is_practice = @moves.value.is_practice
+pub live day = @journal.day(today.day)
+pub live is_practice = @journal.is_practice(today.day)
 pub live is_over = @night.ending() is not none
 
 var wanted: Int? = none
@@ -54,7 +60,7 @@ pub action ride() {
   if not @night.can_test(floor) { return }
   @destination = floor
   await sleep(ride_time)
-  if not save(@moves.value.with_trip(@night, floor)) { return }
+  if not save(@moves.with_trip(@night, floor)) { return }
   (@wanted, @advice) = (none, none)
   outcome = @night.trips.last()?.outcome else panic("the trip was allowed")
   sound.beep(outcome)
@@ -66,12 +72,12 @@ pub action ride() {
 pub action name_limit() {
   skip if running
 
-  (floor, asked_about) = (@chosen, copy @moves.value)
+  (floor, asked_about) = (@chosen, copy @moves)
   if not @night.can_name(floor) { return }
   if not @position.is_solved() and (@is_riding or not await confirm_guess()) { return }
 
   // Another tab may have played on while the question was open.
-  if @moves.value != asked_about or not save(asked_about.with_name(floor)) { return }
+  if @moves != asked_about or not save(asked_about.with_name(floor)) { return }
   if @position.is_solved() { sound.fanfare() }
   records.note(@night, asked_about.is_practice)
 }
@@ -92,16 +98,17 @@ pub fn ask_for_hint() {
 
 fn take_hint() {
   // If there's a best floor, the night is saved as practice. Even a refusal could give it away.
-  claim if (old @moves.value).with_hint(old @night) is some((_, hinted)) { save(hinted) called }
+  claim if (old @moves).with_hint(old @night) is some((_, hinted)) { save(hinted) called }
 
-  (floor, hinted) = @moves.value.with_hint(@night) else return
+  (floor, hinted) = @moves.with_hint(@night) else return
   if save(hinted) and not would_count_after_reload() { advise(floor) }
 }
 
 // If the browser has refused a save, it may still hold the trips from before the hint.
 fn would_count_after_reload() -> Bool {
   text = Storage.get(:local, storage_key) else return false
-  json.try_decode<Moves>(text) is some(kept) and not kept.is_practice and not kept.floors.is_empty()
+  kept = json.try_decode<Journal>(text) else return false
+  not kept.is_practice(today.day) and not kept.moves().floors.is_empty()
 }
 
 fn advise(floor: Floor) { (@wanted, @advice) = (floor, floor) }
@@ -109,12 +116,12 @@ fn advise(floor: Floor) { (@wanted, @advice) = (floor, floor) }
 // Once the night is over, goes back to just before a trip, which is counted from 1.
 pub fn rewind_to(trip_number: Int) {
   if not @is_over { return }
-  _ = save(rewound(@night, trip_number - 1))
+  _ = save(rewound(@night, trip_number - 1), opened_as: @day)
   settle()
 }
 
 // Starts a fresh night. Returns false if one is under way, and the player would rather keep it.
-pub fn start(next: Hotel) -> Bool {
+pub fn start(next: Hotel, opened_as: Day?) -> Bool {
   var given_up: Night? = none
 
   // If another tab brings a different night while the question is open, it's asked again.
@@ -124,7 +131,7 @@ pub fn start(next: Hotel) -> Bool {
     if not await confirm_giving_up() { return false }
   }
 
-  _ = save(Moves(next), given_up: given_up)
+  _ = save(Moves(next), given_up: given_up, opened_as: opened_as)
   settle()
   true
 }
@@ -141,16 +148,17 @@ fn confirm_giving_up() -> Bool {
 
 // Practice ends only with a fresh night. Returns false if another tab has played on unheard, and
 // this one then shows that tab's night instead.
-fn save(next: Moves, given_up: Night? = none) -> Bool {
-  proved require next.is_practice or not @moves.value.is_practice or next == Moves(next.hotel)
+fn save(next: Moves, given_up: Night? = none, opened_as: Day? = none) -> Bool {
+  proved require next.is_practice or not @moves.is_practice or next == Moves(next.hotel)
 
   // A night that's under way goes on, unless it's the one that the player has given up.
   proved require not @night.is_under_way()
     or (next.hotel == @hotel and not next.floors.is_empty())
     or (given_up is some(asked_about) and @night.continues(asked_about))
 
-  seen = copy @moves.value
-  @moves.change(it => it.accept(seen, next))
+  today.look()
+  (seen, now) = (copy @journal, today.day)
+  @saved.change(it => it.accept(seen, next, opened_as, now))
 }
 
 // A ride or a choice that was meant for one position mustn't carry over to another.

@@ -1,9 +1,10 @@
 // The clock, and the cards that are left.
 import ./catalog
+import ./daily { Day }
 import ./night { Night, card_in_hand }
 import ./words
 
-pub view Status(night: Night, is_practice: Bool) {
+pub view Status(night: Night, day: Day?, is_practice: Bool) {
   minutes_to_dawn = night.dawn() - night.spent
 
   <section class="status-board" aria-label="The night so far">
@@ -11,8 +12,12 @@ pub view Status(night: Night, is_practice: Bool) {
       <p class="clock">{words.clock_time(minutes_to_dawn)}</p>
       if minutes_to_dawn >= words.minutes_a_day { <p class="days">"A day or more to go"</p> }
       <p class="venue-name">
-        {catalog.title_of(night.plan.hotel)}
-        if is_practice { " · practice" }
+        if day is some(dated) {
+          "{daily.date_of(dated)}"
+        } else {
+          {catalog.title_of(night.plan.hotel)}
+        }
+        if is_practice { " · practice" } else if day is not none { " · shift" }
       </p>
     </div>
     <Cards night={night}/>

@@ -1,5 +1,6 @@
 // How the night ended.
 import ./catalog
+import ./daily { Day }
 import ./hotel { Hotel }
 import ./night { Ending, Night }
 import ./rating
@@ -18,23 +19,27 @@ pub view Verdict(night: Night, ending: Ending) {
     <p>{explanation(night, ending)}</p>
     if ending is :found(_) and session.is_practice {
       <small class="muted">
-        "This was practice. Do it without hints or going back to earn the stars."
+        if session.day is none {
+          "This was practice. Do it without hints or going back to earn the stars."
+        } else {
+          "This was practice. A dated hotel gives stars only for its one shift, played without hints."
+        }
       </small>
     }
     <div class="row">
       <button class="primary" on.click={show_review()}>"Compare with the best strategy"</button>
-      <button on.click={begin(night.plan.hotel)}>"Try again"</button>
+      <button on.click={begin(night.plan.hotel, session.day)}>"Try again"</button>
       if ending is :found(_) and catalog.venue_after(night.plan.hotel) is some(next) {
-        <button on.click={begin(next.hotel())}>"Next: {next.title}"</button>
+        <button on.click={begin(next.hotel(), none)}>"Next: {next.title}"</button>
       }
     </div>
   </section>
 }
 
-action begin(hotel: Hotel) {
+action begin(hotel: Hotel, day: Day?) {
   skip if running
 
-  if await session.start(hotel) { Window.focus("test") }
+  if await session.start(hotel, day) { Window.focus("test") }
 }
 
 fn show_review() {

@@ -1,0 +1,87 @@
+import test_tabs { BrowserTab, css, open_blank_tab, open_tab, wait }
+import ./helpers { clock_at, figures, perfect_route, pick, place, ride_to, tonights_route, win }
+
+with test_tabs
+
+test "tonight's hotel comes first, and every hotel shows its charges" {
+  tab = open_tab("/")
+  expect place(tab) == "The Grand"
+  tab.click("Hotels")
+  expect tab.texts(css(".venue strong"))[..2] == ["Tonight's hotel", "The Annex"]
+  expect tab.texts(css(".venue small")) == [
+    "30 floors · 3 cards 40 a trip · 2 a floor · 37 at the desk",
+    "12 floors · 3 cards 20 a trip · 1 a floor · 5 at the desk",
+    "30 floors · 3 cards 20 a trip · 1 a floor · 10 at the desk",
+    "30 floors · 3 cards 20 a trip · 3 a floor · 10 at the desk",
+    "30 floors · 3 cards 20 a trip · 1 a floor · 60 at the desk",
+    "36 floors · 2 cards 30 a trip · 0 a floor · 0 at the desk",
+    "40 floors · 3 cards 25 a trip · 1 a floor · 10 at the desk",
+  ]
+}
+
+test "looking costs nothing, the first night is the shift, and every later one is practice" {
+  set_time_limit(2m)
+  again = each("Try again", "Start over", "Play again from trip 1")
+  tab = open_tab("/")
+  for title in ["Tonight's hotel", "The Annex", "Tonight's hotel"] { pick(tab, title) }
+  expect place(tab) == "2027-03-01 · shift" and figures(tab) == ["0 min", "487 min", "517 min"]
+  ride_to(tab, [15, 21])
+  tab.reload()
+  expect place(tab) == "2027-03-01 · shift" and figures(tab)[0] == "201 min"
+  win(tab, [17, 16], 15)
+  expect tab.attribute(css(".verdict .rating"), "aria-label") == "3 of 3 stars"
+  tab.click("Hotels")
+  expect tab.count(css(".venue .rating")) == 6 and tab.count(css(".venue .earned")) == 0
+  tab.click("Close")
+
+  tab.click(again)
+  expect place(tab) == "2027-03-01 · practice"
+  win(tab, tonights_route, 15)
+  expect tab.has_text(css(".verdict"), "This was practice.") and tab.count(css(".rating")) == 0
+}
+
+// Picks tonight's hotel at 23:58 on 2027-03-01, when it's still afternoon in UTC.
+fn late_in_tokyo() -> BrowserTab {
+  tab = open_blank_tab()
+  tab.set_time_zone("Asia/Tokyo")
+  tab.visit("/")
+  wait(5h + 58m)
+  pick(tab, "Tonight's hotel")
+  tab
+}
+
+test "a shift belongs to the date of its first move, however late it's finished" {
+  set_time_limit(2m)
+  tab = late_in_tokyo()
+  ride_to(tab, [15])
+  tab.click("Hotels")
+  wait(110s)
+  expect tab.has_text(css(".tonight"), "30 floors")
+  wait(10s)
+  expect tab.has_text(css(".tonight"), "38 floors")
+  wait(3m)
+  tab.click("Close")
+  expect place(tab) == "2027-03-01 · shift" and figures(tab)[0] == "70 min"
+  win(tab, [21, 17, 16], 15)
+  expect tab.attribute(css(".verdict .rating"), "aria-label") == "3 of 3 stars"
+  pick(tab, "Tonight's hotel")
+  expect place(tab) == "2027-03-02 · shift"
+}
+
+test "a night whose first move comes after midnight is practice" {
+  tab = late_in_tokyo()
+  wait(5m)
+  expect place(tab) == "2027-03-01 · practice"
+  ride_to(tab, [15])
+  expect place(tab) == "2027-03-01 · practice"
+}
+
+test "before 2027 there's no hotel for tonight, and the rest works as before"
+    with Clock = clock_at("2026-12-31T20:00:00Z") {
+  set_time_limit(2m)
+  tab = open_tab("/")
+  win(tab, perfect_route, 20)
+  tab.click("Hotels")
+  expect tab.count(css(".venue")) == 6 and tab.count(css(".venue .earned")) == 3
+  expect not tab.screen().lower_ascii().contains("tonight's hotel")
+}
