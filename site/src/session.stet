@@ -92,8 +92,27 @@ fn confirm_guess() -> Bool {
   )
 }
 
-pub fn ask_for_hint() {
-  if not @is_riding { take_hint() }
+// The player is asked first if the hint would cost them the shift.
+pub action ask_for_hint() {
+  skip if running
+
+  if @is_riding or not @night.can_test(@position.highest) { return }
+  today.look()
+  asked_about = copy @moves
+  if @day is not none and not @is_practice and not await confirm_hint() { return }
+
+  // Another tab may have played on while the question was open.
+  if @moves == asked_about { take_hint() }
+}
+
+fn confirm_hint() -> Bool {
+  await dialog.confirm(
+    "Take a hint?",
+    detail: "Tonight's try will be lost. Its result will be “took a hint”, and the night will go on as practice.",
+    accept: "Take the hint",
+    decline: "Keep playing",
+    is_destructive: true,
+  )
 }
 
 fn take_hint() {
@@ -122,24 +141,35 @@ pub fn rewind_to(trip_number: Int) {
 
 // Starts a fresh night. Returns false if one is under way, and the player would rather keep it.
 pub fn start(next: Hotel, opened_as: Day?) -> Bool {
-  var given_up: Night? = none
+  var given_up: Night? = none, shift_given_up: Day? = none
+  loop {
+    // If another tab brings a different night while the question is open, it's asked again.
+    while @night.is_under_way()
+        and not (given_up is some(asked_about)
+          and @night.continues(asked_about)
+          and @journal.shift == shift_given_up) {
+      (given_up, shift_given_up) = (copy @night, @journal.shift)
+      if not await confirm_giving_up() { return false }
+    }
 
-  // If another tab brings a different night while the question is open, it's asked again.
-  while @night.is_under_way()
-      and not (given_up is some(asked_about) and @night.continues(asked_about)) {
-    given_up = copy @night
-    if not await confirm_giving_up() { return false }
+    // It's refused only over a shift that this tab hadn't heard of, and now shows.
+    if save(Moves(next), given_up: given_up, opened_as: opened_as) { break }
   }
 
-  _ = save(Moves(next), given_up: given_up, opened_as: opened_as)
   settle()
   true
 }
 
 fn confirm_giving_up() -> Bool {
+  detail = if @journal.is_shift_under_way() and @day is some(day) {
+    "Tonight's try will be lost, and the result for {daily.date_of(day)} will be “gave up”."
+  } else {
+    "Your trips so far will be lost, and a fresh night will start."
+  }
+
   await dialog.confirm(
     "Give up this night?",
-    detail: "Your trips so far will be lost, and a fresh night will start.",
+    detail: detail,
     accept: "Give it up",
     decline: "Keep playing",
     is_destructive: true,

@@ -1,0 +1,135 @@
+import test_tabs { BrowserTab, css, open_tab, wait }
+import ./helpers { figures, pick, place, ride_to, set_dials, tonights_route, win }
+
+with test_tabs
+
+fn open_tonight() -> BrowserTab {
+  tab = open_tab("/")
+  pick(tab, "Tonight's hotel")
+  tab
+}
+
+fn is_warning(tab: BrowserTab) -> Bool { tab.screen().contains("Tonight's try will be lost") }
+
+fn is_advising(tab: BrowserTab) -> Bool { tab.has_text(css(".narration"), "day porter") }
+
+test "a hint that would cost the shift asks first" {
+  set_time_limit(2m)
+  tab = open_tonight()
+  tab.click("Hint")
+  expect is_warning(tab)
+  tab.click("Keep playing")
+  expect not is_advising(tab) and place(tab) == "2027-03-01 · shift"
+
+  ride_to(tab, [15])
+  tab.press("h")
+  expect is_warning(tab) and not is_advising(tab)
+  tab.click("Take the hint")
+  expect tab.has_text(css(".narration"), "says to try floor 21.")
+  expect place(tab) == "2027-03-01 · practice"
+
+  // There's nothing more to lose.
+  ride_to(tab, [21])
+  tab.click("Hint")
+  expect is_advising(tab)
+  tab.click("Start over")
+  expect not is_warning(tab)
+  tab.click("Keep playing")
+  win(tab, [17, 16], 15)
+  expect tab.count(css(".earned")) == 0
+}
+
+test "with no hint to give, the key asks nothing and costs nothing" {
+  tab = open_tonight()
+  ride_to(tab, tonights_route)
+  tab.press("h")
+  expect not is_warning(tab) and place(tab) == "2027-03-01 · shift"
+}
+
+test "a hint is dropped if another tab moves on while it's being confirmed" {
+  (first, second) = (open_tonight(), open_tab("/"))
+  first.click("Hint")
+  ride_to(second, [15])
+  first.click("Take the hint")
+  expect not is_advising(first) and place(first) == "2027-03-01 · shift"
+}
+
+test "replacing a shift, from any tab, warns and then gives it up" {
+  first = open_tonight()
+  ride_to(first, [15])
+  first.click("Start over")
+  expect is_warning(first)
+  first.click("Keep playing")
+  pick(first, "Tonight's hotel")
+  expect first.count(css("dialog")) == 0
+  expect figures(first)[0] == "70 min" and place(first) == "2027-03-01 · shift"
+
+  second = open_tab("/")
+  pick(second, "The Annex")
+  expect is_warning(second)
+  second.click("Give it up")
+  for tab in [first, second] {
+    pick(tab, "Tonight's hotel")
+    expect place(tab) == "2027-03-01 · practice"
+  }
+}
+
+test "a tab that hasn't heard of a shift still asks before giving it up" {
+  (answer, after) = each(("Keep playing", "2027-03-01 · shift"), ("Give it up", "The Annex"))
+  (elsewhere, tab) = (open_tonight(), open_tab("/", browser: "phone"))
+  ride_to(elsewhere, [15])
+  tab.store(:local, "night", elsewhere.stored(:local, "night"), is_heard: false)
+  pick(tab, "The Annex")
+  expect is_warning(tab)
+  tab.click(answer)
+  expect place(tab) == after and not is_warning(tab)
+}
+
+test "two tabs that begin at once play one shift" {
+  (first, second) = (open_tonight(), open_tab("/"))
+  first.click("Test floor 15")
+  second.type("Floor", "25")
+  second.click("Test floor 25")
+  wait(5s)
+  for tab in [first, second] {
+    expect tab.texts(css(".piece")) == ["15"] and place(tab) == "2027-03-01 · shift"
+  }
+}
+
+fn start_design(tab: BrowserTab, amounts: [Int]) {
+  tab.click("Hotels")
+  set_dials(tab, amounts)
+  tab.click("Start this night")
+}
+
+test "a design that's only looked at before its date can be that date's shift" {
+  tab = open_tab("/")
+  start_design(tab, [38, 3, 24, 1, 18])
+  expect place(tab) == "Your own hotel"
+  wait(15h)
+  ride_to(tab, [17])
+  expect place(tab) == "2027-03-02 · shift"
+}
+
+type Peek = answer | hint | review
+
+test "a night that was begun before its hotel's date, and is seen on it, leaves no try" {
+  set_time_limit(2m)
+  peek = each(Peek.all)
+  tab = open_tab("/")
+  start_design(tab, [38, 3, 24, 1, 18])
+  match peek {
+    :answer => ride_to(tab, [17])
+    :hint => tab.click("Hint")
+    :review => ride_to(tab, [38, 37, 5])
+  }
+
+  wait(15h)
+  expect place(tab) == "2027-03-02 · practice"
+  pick(tab, "The Annex")
+  if peek == :answer { tab.click("Give it up") }
+  tab.reload()
+  pick(tab, "Tonight's hotel")
+  win(tab, [17, 26, 20, 22, 21], 20)
+  expect place(tab) == "2027-03-02 · practice" and tab.count(css(".earned")) == 0
+}
