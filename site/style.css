@@ -53,16 +53,19 @@ h1, h2, h3 { margin: 0; font-family: var(--font-heading); font-weight: normal }
 
 .masthead { grid-area: masthead; display: grid; gap: 0.6rem; padding: 1rem 0 0.6rem }
 /* The blur keeps stars from being read as punctuation. */
-.masthead > p { backdrop-filter: blur(4px) }
+.masthead > p, .offer span { backdrop-filter: blur(4px) }
 .masthead h1 { color: var(--brass); font-size: clamp(1.6rem, 3vw, 2.4rem); line-height: 1.1 }
 .masthead p { margin: 0 }
 .toolbar { display: flex; flex-wrap: wrap; margin-left: -0.6rem }
+.offer { display: flex; flex-wrap: wrap; align-items: center; gap: 0 0.7rem; font-size: 0.875rem }
+.offer button { border-color: var(--brass); background: var(--night); color: var(--brass) }
 
 .board { grid-area: board; border-top: 2px solid var(--brass); border-radius: 10px 10px 0 0 }
 .desk { grid-area: desk; display: grid; gap: 0.8rem; border-block: 0 }
 
 .narration { min-height: 3em; margin: 0 }
 .narration strong { display: block }
+.narration .one-try { color: var(--brass) }
 .narration .survived { color: var(--survived) }
 .narration .died { color: var(--died) }
 
@@ -103,6 +106,7 @@ h1, h2, h3 { margin: 0; font-family: var(--font-heading); font-weight: normal }
       "desk desk" auto / minmax(0, 1fr) 9rem;
   }
 
+  .stage:has(.offer) { --offer-height: 2.4rem }
   .masthead { gap: 0.3rem; padding: 0.7rem 0.8rem 0.3rem; font-size: 0.875rem }
   .toolbar button { gap: 0.3rem; padding-inline: 0.5rem }
   .board, .tariff { margin: 0 0.5rem 0 0; padding: 0.6rem }

@@ -15,6 +15,7 @@ import ./sky { Sky }
 import ./sound
 import ./status { Status }
 import ./strategy
+import ./today
 import ./tower { Tower }
 import ./verdict { Verdict }
 import ./words
@@ -58,10 +59,12 @@ view Page() {
     @sheet = none
   }
 
+  fn pick_day(day: Day) { check_in(daily.hotel_on(day), day: day) }
+
   <main class="dark" on.keydown={keys.press(event)}>
     <div class="stage" id="stage">
       <Sky progress={min(1.0, F64(session.night.spent) / F64(session.night.dawn()))}/>
-      <Masthead on.open={@sheet = value}/>
+      <Masthead on.open={@sheet = value} on.pick_day={pick_day(value)}/>
       <div class="board">
         <Status night={session.night} day={session.day} is_practice={session.is_practice}/>
       </div>
@@ -84,7 +87,7 @@ view Page() {
       <Directory
         current={session.hotel}
         on.pick={check_in(value)}
-        on.pick_day={check_in(daily.hotel_on(value), day: value)}
+        on.pick_day={pick_day(value)}
         on.design={check_in(value, is_design: true)}
         on.close={@sheet = none}
       />
@@ -94,7 +97,7 @@ view Page() {
   </main>
 }
 
-view Masthead(on.open: Sheet) {
+view Masthead(on.open: Sheet, on.pick_day: Day) {
   <header class="masthead">
     <h1>"The Thirtieth Floor Problem"</h1>
     <p>
@@ -116,6 +119,14 @@ view Masthead(on.open: Sheet) {
         <Icon name={if sound.is_on { icons.volume_2 } else { icons.volume_x }}/>"Sound"
       </button>
     </div>
+    if today.day is some(day) and session.journal.has_try(day) {
+      <div class="offer">
+        <button class="small" on.click={on.pick_day(day)}>
+          <Icon name={icons.moon_star}/>"Play tonight's hotel"
+        </button>
+        <span>"{daily.date_of(day)} · one try"</span>
+      </div>
+    }
   </header>
 }
 
@@ -126,6 +137,8 @@ view Narration() {
     } else {
       if session.night.trips.last() is some(trip) {
         <strong class={trip.outcome.name}>"{words.trip_report(trip)} "</strong>
+      } else if session.journal.is_before_shift(today.day) {
+        <strong class="one-try">"You get one try. Your first move begins it. "</strong>
       } else {
         <strong>"Pick a floor to test. "</strong>
       }

@@ -7,6 +7,7 @@ import ./designs
 import ./hotel { Charge, Height, Hotel, Pace, Spares }
 import ./plan { Plan }
 import ./records
+import ./session
 import ./stars { Stars }
 import ./today
 import ./words
@@ -50,7 +51,17 @@ view Tonight(day: Day, current: Hotel, on.pick) {
   >
     <strong>"Tonight's hotel"</strong>
     <span>"{daily.date_of(day)}"</span>
-    <span class="blurb">"The same for everyone, and you get one try."</span>
+    <span class="blurb">
+      if session.journal.has_try(day) {
+        "The same for everyone, and you get one try."
+      } else if session.journal.logbook.score_on(day) is not none {
+        "You've had your try, so it's practice now. There's a new hotel at midnight."
+      } else if session.journal.shift == day {
+        "Your shift has begun."
+      } else {
+        "It's only practice, since a night that you began here earlier was still open today."
+      }
+    </span>
     <Particulars hotel={daily.hotel_on(day)}/>
   </button>
 }

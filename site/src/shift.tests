@@ -1,5 +1,5 @@
 import test_tabs { BrowserTab, css, open_tab, wait }
-import ./helpers { figures, pick, place, ride_to, set_dials, tonights_route, win }
+import ./helpers { clock_at, figures, pick, place, ride_to, set_dials, tonights_route, win }
 
 with test_tabs
 
@@ -102,18 +102,20 @@ fn start_design(tab: BrowserTab, amounts: [Int]) {
   tab.click("Start this night")
 }
 
-test "a design that's only looked at before its date can be that date's shift" {
+test "a design that's only looked at before its date can be that date's shift"
+    with Clock = clock_at("2027-03-01T23:55:00Z") {
   tab = open_tab("/")
   start_design(tab, [38, 3, 24, 1, 18])
   expect place(tab) == "Your own hotel"
-  wait(15h)
+  wait(10m)
   ride_to(tab, [17])
   expect place(tab) == "2027-03-02 · shift"
 }
 
 type Peek = answer | hint | review
 
-test "a night that was begun before its hotel's date, and is seen on it, leaves no try" {
+test "a night that was begun before its hotel's date, and is seen on it, leaves no try"
+    with Clock = clock_at("2027-03-01T23:55:00Z") {
   set_time_limit(2m)
   peek = each(Peek.all)
   tab = open_tab("/")
@@ -124,9 +126,11 @@ test "a night that was begun before its hotel's date, and is seen on it, leaves 
     :review => ride_to(tab, [38, 37, 5])
   }
 
-  wait(15h)
-  expect place(tab) == "2027-03-02 · practice"
-  pick(tab, "The Annex")
+  wait(10m)
+  expect place(tab) == "2027-03-02 · practice" and tab.count(css(".offer")) == 0
+  tab.click("Hotels")
+  expect tab.has_text(css(".tonight"), "It's only practice")
+  tab.click("The Annex")
   if peek == :answer { tab.click("Give it up") }
   tab.reload()
   pick(tab, "Tonight's hotel")

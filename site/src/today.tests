@@ -85,3 +85,22 @@ test "before 2027 there's no hotel for tonight, and the rest works as before"
   expect tab.count(css(".venue")) == 6 and tab.count(css(".venue .earned")) == 3
   expect not tab.screen().lower_ascii().contains("tonight's hotel")
 }
+
+test "the main screen offers tonight's hotel until the shift begins, and again at midnight" {
+  tab = late_in_tokyo()
+  pick(tab, "The Grand")
+  ride_to(tab, [16])
+  expect tab.texts(css(".offer")) == ["Play tonight's hotel 2027-03-01 · one try"]
+  tab.click("Play tonight's hotel")
+  tab.click("Give it up")
+  expect place(tab) == "2027-03-01 · shift" and tab.is_visible("Play tonight's hotel")
+  expect tab.has_text(css(".narration"), "You get one try.")
+  ride_to(tab, [15])
+  expect not tab.screen().contains("one try")
+  tab.click("Start over")
+  tab.click("Give it up")
+  expect not tab.screen().contains("one try")
+  wait(2m)
+  expect tab.texts(css(".offer")) == ["Play tonight's hotel 2027-03-02 · one try"]
+  expect not tab.has_text(css(".narration"), "one try")
+}

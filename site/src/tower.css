@@ -66,7 +66,7 @@
 .face { fill: #b9794f }
 
 @media (max-width: 760px) {
-  .tower { position: relative; height: auto; max-height: max(21rem, 100dvh - 22.5rem) }
+  .tower { position: relative; height: auto; max-height: max(21rem, 100dvh - 22.5rem - var(--offer-height, 0rem)) }
   .story text { font-size: 22px }
   .story.odd:not(.chosen) text { opacity: 0 }
 }
