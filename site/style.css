@@ -87,14 +87,16 @@ h1, h2, h3 { margin: 0; font-family: var(--font-heading); font-weight: normal }
 
 .confirm h2 { margin-bottom: 0.5rem; font-size: 1.4rem }
 
-/* The log's five short columns each take the width that their figures need, even on a phone. */
-.trip-log table { min-width: 0 !important; table-layout: auto }
-.trip-log :is(col, th) { width: auto !important }
-.trip-log :is(th, td) { padding-inline: 0.4rem }
+/* The two logs' short columns each take the width that their figures need, even on a phone. */
+:is(.trip-log, .logbook) table { min-width: 0 !important; table-layout: auto }
+:is(.trip-log, .logbook) :is(col, th) { width: auto !important }
+:is(.trip-log, .logbook) :is(th, td) { padding-inline: 0.4rem }
 .trip-log :is(th, td):first-child { text-align: start }
 .trip-log th { background: var(--night) }
 .trip-log tr { --row-background: var(--night) }
 .trip-log tr:has([aria-current]) { --row-background: var(--secondary) }
+.logbook th { background: var(--panel) }
+.logbook tr { --row-background: var(--panel) }
 
 /* On a phone the clock stands beside the tower, so that the whole game fits on one screen. */
 @media (max-width: 760px) {

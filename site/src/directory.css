@@ -32,6 +32,8 @@ h3 { grid-column: 1 / -1; font-size: 1.25rem }
 .blurb { font-size: 0.9rem }
 .venue small { color: var(--muted-foreground) }
 
+.logbook-title { margin: 1rem 0 0 }
+
 .designer { max-width: none; column-gap: 1.5rem }
 .dial { display: grid; grid-template-columns: 1fr auto }
 .dial input { grid-column: 1 / -1; width: 100% }

@@ -7,6 +7,7 @@ import ./designs
 import ./hotel { Charge, Height, Hotel, Pace, Spares }
 import ./plan { Plan }
 import ./records
+import ./results { LastWeek, Streaks }
 import ./session
 import ./stars { Stars }
 import ./today
@@ -38,6 +39,10 @@ pub view Directory(current: Hotel, on.pick: Hotel, on.pick_day: Day, on.design: 
         </button>
       }
     </div>
+    if today.day is some(day) {
+      <header class="logbook-title"><h3>"Logbook"</h3><Streaks/></header>
+      <LastWeek latest={day} on.pick={on.pick_day(value)}/>
+    }
     <Designer first={designs.latest else current} on.pick={on.design(value)}/>
   </dialog.Dialog>
 }

@@ -69,3 +69,16 @@ pub fn place(tab: BrowserTab) -> Text { tab.texts(css(".venue-name"))[0] }
 pub fn clock_at(moment: Str) -> FakeClock {
   FakeClock { ms: (time.parse(moment) else panic("a moment")).ms() }
 }
+
+pub fn guess(tab: BrowserTab) {
+  tab.press("n")
+  tab.click("Guess anyway")
+}
+
+// The logbook's results from today backward, and then its streaks.
+pub fn logged(tab: BrowserTab, days: Int = 1) -> List<Text> {
+  tab.click("Hotels")
+  shown = tab.texts(css(".logbook .standing"))[..days] + tab.texts(css(".directory .streaks"))
+  tab.click("Close")
+  shown
+}

@@ -1,5 +1,7 @@
 import test_tabs { BrowserTab, css, open_tab, wait }
-import ./helpers { clock_at, figures, pick, place, ride_to, set_dials, tonights_route, win }
+import ./helpers {
+  clock_at, figures, guess, logged, pick, place, ride_to, set_dials, tonights_route, win,
+}
 
 with test_tabs
 
@@ -20,13 +22,14 @@ test "a hint that would cost the shift asks first" {
   expect is_warning(tab)
   tab.click("Keep playing")
   expect not is_advising(tab) and place(tab) == "2027-03-01 · shift"
+  expect logged(tab)[0] == "not played"
 
   ride_to(tab, [15])
   tab.press("h")
   expect is_warning(tab) and not is_advising(tab)
   tab.click("Take the hint")
   expect tab.has_text(css(".narration"), "says to try floor 21.")
-  expect place(tab) == "2027-03-01 · practice"
+  expect place(tab) == "2027-03-01 · practice" and logged(tab)[0] == "☆☆☆ took a hint"
 
   // There's nothing more to lose.
   ride_to(tab, [21])
@@ -36,7 +39,9 @@ test "a hint that would cost the shift asks first" {
   expect not is_warning(tab)
   tab.click("Keep playing")
   win(tab, [17, 16], 15)
-  expect tab.count(css(".earned")) == 0
+  expect tab.count(css(".earned")) == 0 and tab.has_text(css(".verdict"), "☆☆☆ took a hint")
+  tab.reload()
+  expect logged(tab) == ["☆☆☆ took a hint", "Streak 0 · best 0"]
 }
 
 test "with no hint to give, the key asks nothing and costs nothing" {
@@ -57,6 +62,7 @@ test "a hint is dropped if another tab moves on while it's being confirmed" {
 test "replacing a shift, from any tab, warns and then gives it up" {
   first = open_tonight()
   ride_to(first, [15])
+  expect logged(first)[0] == "under way"
   first.click("Start over")
   expect is_warning(first)
   first.click("Keep playing")
@@ -69,6 +75,7 @@ test "replacing a shift, from any tab, warns and then gives it up" {
   expect is_warning(second)
   second.click("Give it up")
   for tab in [first, second] {
+    expect logged(tab)[0] == "☆☆☆ gave up"
     pick(tab, "Tonight's hotel")
     expect place(tab) == "2027-03-01 · practice"
   }
@@ -100,6 +107,23 @@ fn start_design(tab: BrowserTab, amounts: [Int]) {
   tab.click("Hotels")
   set_dials(tab, amounts)
   tab.click("Start this night")
+}
+
+test "a design equal to today's hotel is that hotel" {
+  set_time_limit(2m)
+  (has_guessed, kind, score) =
+    each((true, "practice", "☆☆☆ guessed"), (false, "shift", "★★★ 487 min"))
+  tab = open_tab("/")
+  if has_guessed {
+    pick(tab, "Tonight's hotel")
+    guess(tab)
+    expect tab.is_visible("The best strategy")
+  }
+
+  start_design(tab, [30, 3, 40, 2, 37])
+  expect place(tab) == "2027-03-01 · {kind}"
+  win(tab, tonights_route, 15)
+  expect logged(tab)[0] == score
 }
 
 test "a design that's only looked at before its date can be that date's shift"

@@ -1,5 +1,7 @@
 import test_tabs { BrowserTab, css, open_blank_tab, open_tab, wait }
-import ./helpers { clock_at, figures, perfect_route, pick, place, ride_to, tonights_route, win }
+import ./helpers {
+  clock_at, figures, logged, perfect_route, pick, place, ride_to, tonights_route, win,
+}
 
 with test_tabs
 
@@ -60,10 +62,12 @@ test "a shift belongs to the date of its first move, however late it's finished"
   wait(10s)
   expect tab.has_text(css(".tonight"), "38 floors")
   wait(3m)
-  tab.click("Close")
+  expect tab.texts(css(".standing"))[..2] == ["not played", "under way"]
+  tab.click("2027-03-01")
   expect place(tab) == "2027-03-01 · shift" and figures(tab)[0] == "70 min"
   win(tab, [21, 17, 16], 15)
   expect tab.attribute(css(".verdict .rating"), "aria-label") == "3 of 3 stars"
+  expect logged(tab, days: 2) == ["not played", "★★★ 487 min", "Streak 1 · best 1"]
   pick(tab, "Tonight's hotel")
   expect place(tab) == "2027-03-02 · shift"
 }
@@ -74,6 +78,7 @@ test "a night whose first move comes after midnight is practice" {
   expect place(tab) == "2027-03-01 · practice"
   ride_to(tab, [15])
   expect place(tab) == "2027-03-01 · practice"
+  expect logged(tab, days: 2) == ["not played", "not played", "Streak 0 · best 0"]
 }
 
 test "before 2027 there's no hotel for tonight, and the rest works as before"

@@ -1,7 +1,9 @@
 // The sentences and figures that the page shows.
 import ./hindsight { Lesson }
+import ./logbook { Score }
 import ./night { Night, Trip }
 import ./position { Outcome, Position }
+import ./rating { most_stars }
 
 pub const minutes_a_day = 24 * 60
 const dawn_of_day = 6 * 60
@@ -61,4 +63,13 @@ pub fn advice(night: Night, floor: Int) -> Text {
   }
 
   "The day porter's note says to try floor {floor}. {outlook}"
+}
+
+// A shift's result, as in "★★☆ 312 min" or "☆☆☆ guessed".
+pub fn score(of: Score) -> Text {
+  stars = "★".repeat(of.stars()) + "☆".repeat(most_stars - of.stars())
+  match of {
+    :won(_, spent) => "{stars} {spent} min"
+    :lost(reason) => "{stars} {reason.words}"
+  }
 }

@@ -1,0 +1,67 @@
+// The logbook's last week, and the streaks.
+import fields
+import extra/data_table { Column }
+import ./daily { Day }
+import ./session
+import ./today
+import ./words
+
+const days_shown = 7
+
+data Entry { day: Day, standing: Text }
+Entry is fields.Fields
+
+const columns: List<Column> = [
+  data_table.column("day", "Date", sortable: false),
+  data_table.column("standing", "Result", sortable: false),
+]
+
+fn entry_for(day: Day) -> Entry {
+  standing: Text = match session.journal.logbook.score_on(day) {
+    some(score) => words.score(score)
+    none if session.journal.shift == day => "under way"
+    none => "not played"
+  }
+
+  Entry { day, standing }
+}
+
+pub view LastWeek(latest: Day, on.pick: Day) {
+  live entries = List.filled_by(min(days_shown, latest + 1), back => entry_for(latest - back))
+  live table = data_table.table(@entries, entry => "{entry.day}", columns, is_paged: false)
+
+  <data_table.Table table={@table} label="Logbook" cards={false} class="logbook">
+    view cell(entry, field) {
+      if field == "day" {
+        <button class="link" on.click={on.pick(entry.day)}>"{daily.date_of(entry.day)}"</button>
+      } else {
+        <Standing day={entry.day}/>
+      }
+    }
+  </data_table.Table>
+}
+
+view Standing(day: Day) {
+  score = session.journal.logbook.score_on(day)
+
+  <span class="standing" class.won={score is some(:won(_, _))} class.muted={score is none}>
+    {entry_for(day).standing}
+  </span>
+}
+
+pub view Streaks() {
+  logbook = session.journal.logbook
+  streak = if today.day is some(day) { logbook.streak(day) } else { 0 }
+
+  <p class="streaks">"Streak {streak} · best {logbook.best_streak()}"</p>
+}
+
+// What a shift's verdict adds.
+pub view ShiftResult(day: Day) {
+  <div class="shift-result">
+    <div>
+      <p>"{daily.date_of(day)}: "<Standing day={day}/></p>
+      <Streaks/>
+    </div>
+  </div>
+}
