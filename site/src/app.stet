@@ -1,5 +1,6 @@
 import icons { Icon }
 import widgets/dialog
+import widgets/toasts
 import widgets/tooltips
 import ./controls { Controls }
 import ./daily { Day }
@@ -11,6 +12,7 @@ import ./keys
 import ./records
 import ./review { Review }
 import ./session
+import ./sharing { BrowserCopier, Copier }
 import ./sky { Sky }
 import ./sound
 import ./status { Status }
@@ -19,6 +21,8 @@ import ./today
 import ./tower { Tower }
 import ./verdict { Verdict }
 import ./words
+
+with Copier = BrowserCopier {}
 
 // Only these may save anything, so no handler can get round the rules on practice and stars.
 claim never uses Storage.set except [session.save, records.note, designs.remember, sound.toggle]
@@ -92,7 +96,9 @@ view Page() {
         on.close={@sheet = none}
       />
     }
+    <sharing.CopyByHand/>
     <dialog.ConfirmDialog/>
+    <toasts.ToastList/>
     <tooltips.Tooltips/>
   </main>
 }

@@ -1,5 +1,6 @@
 p { margin: 0 }
 .standing { white-space: nowrap }
+.result { display: flex; flex-wrap: wrap; align-items: center; justify-content: space-between; gap: 0 0.4rem }
 .won { color: var(--brass) }
 .streaks { color: var(--muted-foreground) }
 

@@ -3,6 +3,7 @@ import fields
 import extra/data_table { Column }
 import ./daily { Day }
 import ./session
+import ./sharing { CopyButton }
 import ./today
 import ./words
 
@@ -35,7 +36,10 @@ pub view LastWeek(latest: Day, on.pick: Day) {
       if field == "day" {
         <button class="link" on.click={on.pick(entry.day)}>"{daily.date_of(entry.day)}"</button>
       } else {
-        <Standing day={entry.day}/>
+        <div class="result">
+          <Standing day={entry.day}/>
+          <Sharing day={entry.day}/>
+        </div>
       }
     }
   </data_table.Table>
@@ -47,6 +51,10 @@ view Standing(day: Day) {
   <span class="standing" class.won={score is some(:won(_, _))} class.muted={score is none}>
     {entry_for(day).standing}
   </span>
+}
+
+view Sharing(day: Day) {
+  if session.journal.logbook.score_on(day) is some(score) { <CopyButton day={day} score={score}/> }
 }
 
 pub view Streaks() {
@@ -63,5 +71,6 @@ pub view ShiftResult(day: Day) {
       <p>"{daily.date_of(day)}: "<Standing day={day}/></p>
       <Streaks/>
     </div>
+    <Sharing day={day}/>
   </div>
 }

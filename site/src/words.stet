@@ -1,7 +1,9 @@
 // The sentences and figures that the page shows.
+import ./daily { Day }
 import ./hindsight { Lesson }
 import ./logbook { Score }
 import ./night { Night, Trip }
+import ./plan { Plan }
 import ./position { Outcome, Position }
 import ./rating { most_stars }
 
@@ -72,4 +74,10 @@ pub fn score(of: Score) -> Text {
     :won(_, spent) => "{stars} {spent} min"
     :lost(reason) => "{stars} {reason.words}"
   }
+}
+
+// The line to share. It isn't given the night, so it can't give away a floor.
+pub fn boast(day: Day, of: Score) -> Text {
+  target = Plan(daily.hotel_on(day)).target()
+  "The Thirtieth Floor Problem, {daily.date_of(day)}: {score(of)}, target {target}"
 }
