@@ -65,6 +65,10 @@ view Page() {
 
   fn pick_day(day: Day) { check_in(daily.hotel_on(day), day: day) }
 
+  task open_link {
+    if sharing.take_link() is some(day) { pick_day(day) }
+  }
+
   <main class="dark" on.keydown={keys.press(event)}>
     <div class="stage" id="stage">
       <Sky progress={min(1.0, F64(session.night.spent) / F64(session.night.dawn()))}/>

@@ -32,3 +32,25 @@ pub fn hotel_on(day: Day) -> Hotel {
     per_return: 11 + (12 * day) % 31,
   }
 }
+
+pub type Link = open(Day) | unreadable | too_early | in_future
+
+// What becomes of a link that gives this text as its date.
+pub fn read_link(text: Str, today: Day?) -> Link {
+  claim (result is :unreadable) == (Date.parse(text) is none)
+  claim if Date.parse(text) is some(date) {
+    number = time.days_between(first_date, date)
+    match result {
+      :open(day) => day == number and today is some(latest) and day <= latest
+      :too_early => number < 0
+      else => number >= 0 and not (today is some(latest) and number <= latest)
+    }
+  }
+
+  claim never panics
+  claim terminates
+
+  date = Date.parse(text) else return :unreadable
+  day = day_of(date) else return :too_early
+  if today is some(latest) and day <= latest { :open(day) } else { :in_future }
+}

@@ -22,3 +22,5 @@ test "every date has a hotel, from the first to the end of the calendar" {
 }
 
 test "a day's date gives the day back" (day: Day) { expect day_of(date_of(day)) == day }
+
+expect read_link("2027-01-01", none) == :in_future

@@ -1,9 +1,11 @@
-// Copying a shift's result, with a link to its hotel.
+// Copying a shift's result with a link to its hotel, and opening such a link.
 import browser
+import router
 import widgets/dialog
 import widgets/toasts
 import ./daily { Day }
 import ./logbook { Score }
+import ./today
 import ./words
 
 // The clipboard is behind this port so that a test can have it refuse.
@@ -32,6 +34,22 @@ action copy_result(day: Day, score: Score) {
   } else {
     @uncopied = text
   }
+}
+
+// The date that the page's address asks for. If that can't be opened, the player is told why. It's
+// taken out of the address, so a reload does nothing more.
+pub fn take_link() -> Day? {
+  text = try router.query("night")
+  router.replace(Href.on_this_site(path()) else "?")
+  reason = match daily.read_link(text, today.day) {
+    :open(day) => return day
+    :unreadable => "its date can't be read"
+    :too_early => "there are no hotels before {daily.first_date}"
+    :in_future => "{text} is still in the future here"
+  }
+
+  toasts.show("That link can't be opened: {reason}.", kind: :warning, duration: 0s)
+  none
 }
 
 fn path() -> Text { Window.address().cut('#').0.cut('?').0 }

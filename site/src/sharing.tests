@@ -1,5 +1,5 @@
 import test_tabs { BrowserTab, css, in_row, open_tab, wait }
-import ./helpers { guess, pick, tonights_route, win }
+import ./helpers { figures, guess, logged, pick, place, ride_to, tonights_route, win }
 
 with test_tabs
 
@@ -51,4 +51,54 @@ test "if the browser won't copy, the text is shown" with Copier = LockedClipboar
   expect not tab.is_visible("Copied.")
   tab.click("Done")
   expect tab.count(css("dialog")) == 0
+}
+
+test "a link is like picking that date's hotel, and acts once" {
+  tab = open_tab("/")
+  ride_to(tab, [16])
+  tab.visit("/?night=2027-01-01")
+  expect tab.is_visible("Give up this night?")
+  if each(true, false) { tab.click("Keep playing") }
+  tab.reload()
+  expect tab.count(css("dialog")) == 0 and place(tab) == "The Grand" and figures(tab)[0] == "36 min"
+
+  tab.visit("/?night=2027-01-01")
+  tab.click("Give it up")
+  expect place(tab) == "2027-01-01 · practice" and tab.count(css(".story")) == 20
+  expect tab.texts(css(".tariff strong")) == ["18 min", "1 min", "11 min"]
+  ride_to(tab, [11])
+  tab.reload()
+  expect tab.count(css("dialog")) == 0 and figures(tab) == ["51 min", "172 min", "202 min"]
+}
+
+test "today's link opens the shift, and leaves it alone once it's under way" {
+  tab = open_tab("/?night=2027-03-01")
+  expect tab.address() == "/" and tab.has_text(css(".narration"), "You get one try.")
+  ride_to(tab, [15])
+  other = open_tab("/?night=2027-03-01")
+  expect other.count(css("dialog")) == 0 and figures(other)[0] == "70 min"
+  other.visit("/?night=2027-02-28")
+  expect other.has_text(css(".confirm"), "Tonight's try will be lost")
+  expect logged(tab)[0] == "under way"
+}
+
+test "a link that can't be opened says why, and changes nothing" {
+  (date, reason) = each(
+    ("2027-03-02", "2027-03-02 is still in the future here"),
+    ("9999-12-31", "9999-12-31 is still in the future here"),
+    ("2026-12-31", "there are no hotels before 2027-01-01"),
+    ("2027-02-30", "its date can't be read"),
+    ("soon", "its date can't be read"),
+    ("%E0%", "its date can't be read"),
+    ("", "its date can't be read"),
+  )
+
+  tab = open_tab("/?night=2027-01-01")
+  ride_to(tab, [11])
+  saved = tab.stored(:local, "night")
+  tab.visit("/?night={date}")
+  expect tab.is_visible("That link can't be opened: {reason}.") and tab.count(css("dialog")) == 0
+  expect tab.stored(:local, "night") == saved and figures(tab)[0] == "51 min"
+  tab.reload()
+  expect not tab.screen().contains("That link")
 }
