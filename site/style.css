@@ -58,7 +58,7 @@ h1, h2, h3 { margin: 0; font-family: var(--font-heading); font-weight: normal }
 .masthead p { margin: 0 }
 .toolbar { display: flex; flex-wrap: wrap; margin-left: -0.6rem }
 .offer { display: flex; flex-wrap: wrap; align-items: center; gap: 0 0.7rem; font-size: 0.875rem }
-.offer button { border-color: var(--brass); background: var(--night); color: var(--brass) }
+.offer button { border: 1px solid var(--brass); background: var(--night); color: var(--brass) }
 
 .board { grid-area: board; border-top: 2px solid var(--brass); border-radius: 10px 10px 0 0 }
 .desk { grid-area: desk; display: grid; gap: 0.8rem; border-block: 0 }
@@ -91,10 +91,11 @@ h1, h2, h3 { margin: 0; font-family: var(--font-heading); font-weight: normal }
 :is(.trip-log, .logbook) table { min-width: 0 !important; table-layout: auto }
 :is(.trip-log, .logbook) :is(col, th) { width: auto !important }
 :is(.trip-log, .logbook) :is(th, td) { padding-inline: 0.4rem }
-.trip-log :is(th, td):first-child { text-align: start }
+:is(.trip-log, .logbook) :is(th, td):first-child { text-align: start }
 .trip-log th { background: var(--night) }
 .trip-log tr { --row-background: var(--night) }
 .trip-log tr:has([aria-current]) { --row-background: var(--secondary) }
+.logbook .link { font-size: inherit; white-space: nowrap }
 .logbook th { background: var(--panel) }
 .logbook tr { --row-background: var(--panel) }
 
@@ -117,6 +118,10 @@ h1, h2, h3 { margin: 0; font-family: var(--font-heading); font-weight: normal }
   .tariff strong { display: inline; font-size: inherit }
   .desk { gap: 0.3rem; padding: 0.6rem 0.8rem; border: 0; border-top: 1px solid var(--line) }
   .narration { font-size: 0.875rem }
+  .logbook :is(th, td) { padding-inline: 0.2rem; font-size: 0.85rem }
+
+  /* At the bottom, a toast would cover the controls. */
+  .toasts { --toasts-inset: 1rem 1rem auto auto }
 }
 
 @media (prefers-reduced-motion: reduce) {

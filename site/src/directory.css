@@ -31,6 +31,7 @@ h3 { grid-column: 1 / -1; font-size: 1.25rem }
 .blurb, .venue small { grid-column: 1 / -1 }
 .blurb { font-size: 0.9rem }
 .venue small { color: var(--muted-foreground) }
+.venue small span { white-space: nowrap }
 
 .logbook-title { margin: 1rem 0 0 }
 

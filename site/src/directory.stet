@@ -75,7 +75,8 @@ view Particulars(hotel: Hotel) {
   <small>
     "{hotel.floors} floors · {hotel.cards} cards"
     <br/>
-    "{hotel.per_trip} a trip · {hotel.per_floor} a floor · {hotel.per_return} at the desk"
+    "{hotel.per_trip} min a trip, {hotel.per_floor} a floor, "
+    <span>"{hotel.per_return} at the desk"</span>
   </small>
 }
 

@@ -31,6 +31,17 @@ pub view Help(hotel: Hotel, on.close) {
       "Meet the target for three stars, or come within {grace / 2} minutes for two. "
       "A night with a hint is practice, and earns none."
     </p>
+    <p>
+      <strong>"Tonight's hotel gives you one try. "</strong>
+      "Each date has its own, the same for everyone. Your first trip, hint or guess there begins that "
+      "date's shift, however late you finish it. A hint or giving up leaves it with no stars. "
+      "Later nights there are practice, and so are earlier dates."
+    </p>
+    <p>
+      <strong>"The logbook keeps your results. "</strong>
+      "It's under Hotels. Your streak counts the dates in a row with a star, up to today, or to "
+      "yesterday until today has a result. Copy result gives a line and a link that give away no floor."
+    </p>
     <shortcuts.Sheet class="wide-only" commands={keys.commands}/>
     <button class="primary" on.click={on.close()}>"To the elevator"</button>
   </dialog.Dialog>

@@ -1,5 +1,8 @@
-import test_tabs { css, open_tab, wait }
+import json
+import test_tabs { BrowserTab, css, open_tab, wait }
 import ./helpers { clock_at, figures, guess, logged, pick, place, ride_to, tonights_route, win }
+import ./logbook { Logbook, Reason, Score }
+import ./catalog
 
 with test_tabs
 
@@ -54,4 +57,59 @@ test "the logbook begins with 2027" with Clock = clock_at("2027-01-02T12:00:00Z"
   tab = open_tab("/")
   tab.click("Hotels")
   expect tab.texts(css(".logbook .link")) == ["2027-01-02", "2027-01-01"]
+}
+
+// Saves a logbook with these results, from `latest` backward.
+fn save_scores(tab: BrowserTab, latest: Day, scores: [Score]) {
+  var logbook = Logbook()
+  for back, score in reverse scores { logbook.enter(latest - back, score) }
+  hotel = catalog.Venue.grand.hotel()
+  tab.store(:local, "night", json.fill(`{"hotel": ?, "logbook": ?}`, hotel, logbook))
+}
+
+fn expect_whole(tab: BrowserTab, selector: Str, width: Int) {
+  expect not tab.overflows_horizontally(css("html, {selector}"))
+  for box in tab.bounding_boxes(css(selector)) {
+    expect box.x >= 0.0 and box.x + box.width <= F64(width)
+  }
+}
+
+test "the offer, the date, the verdict and a full logbook fit a phone"
+    with Clock = clock_at("2028-02-29T20:00:00Z") {
+  set_time_limit(2m)
+  width = each(390, 360)
+  tab = open_tab("/")
+  tab.resize(width, 740)
+  save_scores(tab, 423, [Score.won(2, 512)] + Reason.all.map(reason => Score.lost(reason)))
+  tab.click("Play tonight's hotel")
+  expect place(tab) == "2028-02-29 · shift" and figures(tab)[1] == "235 min"
+  expect_whole(tab, ".offer, .offer > *, .board, .venue-name", width)
+  desk = tab.bounding_box(css(".desk"))
+  expect desk.y + desk.height <= 741.0
+
+  ride_to(tab, [31, 30, 5])
+  expect_whole(tab, ".verdict, .shift-result, .shift-result > *", width)
+  tab.click("Hotels")
+  expect tab.count(css(".logbook button", text: "Copy result")) == 7
+  expect_whole(tab, ".directory, .venue, .logbook, .logbook div, .logbook button", width)
+
+  // No date is broken over two lines.
+  expect tab.bounding_boxes(css(".logbook .link")).all(box => box.height < 30.0)
+  tab.click("Tonight's hotel")
+  expect place(tab) == "2028-02-29 · practice"
+  expect_whole(tab, ".board, .venue-name", width)
+  tab.click("Rules")
+  expect tab.is_visible("Tonight's hotel gives you one try.")
+  expect_whole(tab, ".help", width)
+}
+
+test "ten years of stars make one streak" with Clock = clock_at("2037-01-01T20:00:00Z") {
+  set_time_limit(2m)
+  tab = open_tab("/")
+  save_scores(tab, 3652, List.filled(3653, Score.won(3, 300)))
+  tab.click("Play tonight's hotel")
+  ride_to(tab, [10])
+  expect logged(tab) == ["under way", "Streak 3653 · best 3653"]
+  guess(tab)
+  expect logged(tab) == ["☆☆☆ guessed", "Streak 0 · best 3653"]
 }

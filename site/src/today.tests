@@ -11,13 +11,13 @@ test "tonight's hotel comes first, and every hotel shows its charges" {
   tab.click("Hotels")
   expect tab.texts(css(".venue strong"))[..2] == ["Tonight's hotel", "The Annex"]
   expect tab.texts(css(".venue small")) == [
-    "30 floors · 3 cards 40 a trip · 2 a floor · 37 at the desk",
-    "12 floors · 3 cards 20 a trip · 1 a floor · 5 at the desk",
-    "30 floors · 3 cards 20 a trip · 1 a floor · 10 at the desk",
-    "30 floors · 3 cards 20 a trip · 3 a floor · 10 at the desk",
-    "30 floors · 3 cards 20 a trip · 1 a floor · 60 at the desk",
-    "36 floors · 2 cards 30 a trip · 0 a floor · 0 at the desk",
-    "40 floors · 3 cards 25 a trip · 1 a floor · 10 at the desk",
+    "30 floors · 3 cards 40 min a trip, 2 a floor, 37 at the desk",
+    "12 floors · 3 cards 20 min a trip, 1 a floor, 5 at the desk",
+    "30 floors · 3 cards 20 min a trip, 1 a floor, 10 at the desk",
+    "30 floors · 3 cards 20 min a trip, 3 a floor, 10 at the desk",
+    "30 floors · 3 cards 20 min a trip, 1 a floor, 60 at the desk",
+    "36 floors · 2 cards 30 min a trip, 0 a floor, 0 at the desk",
+    "40 floors · 3 cards 25 min a trip, 1 a floor, 10 at the desk",
   ]
 }
 
