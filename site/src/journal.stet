@@ -24,7 +24,11 @@ pub type Journal {
 
 pub Journal is Json { omits_defaults = true }
 
-pub fn Journal.new(hotel: Hotel) -> Journal { Journal { night: format.Flat(Moves(hotel)) } }
+pub fn Journal.new(hotel: Hotel) -> Journal {
+  claim every day: Day { result.has_try(day) }
+
+  Journal { night: format.Flat(Moves(hotel)) }
+}
 
 pub fn Journal.moves(self) -> Moves { @night.value }
 
@@ -55,6 +59,10 @@ pub fn Journal.is_before_shift(self, today: Day?) -> Bool {
 }
 
 pub fn Journal.is_practice(self, today: Day?) -> Bool {
+  claim if @moves().is_practice { result }
+  claim if today is some(day) and gives_away(@moves(), day) and @shift is none { result }
+  claim if @shift is not none or @day(today) is none { result == @moves().is_practice }
+
   @moves().is_practice
     or (@day(today) is not none and @shift is none and not @is_before_shift(today))
 }
@@ -115,6 +123,11 @@ pub fn Journal.accept(edit self, seen: Journal, next: Moves, opened_as: Day?, to
     }
   }
 
+  // A shift takes today's try, and begins from a night with no moves in today's hotel.
+  claim if @shift is some(day) and was.shift != day {
+    today == day and was.has_try(day) and was.moves() == Moves(hotel_on(day))
+  }
+
   // Today's try lasts just until a night on the page gives away anything about today's hotel.
   claim if result and today is some(day) {
     @has_try(day)
@@ -154,4 +167,14 @@ pub fn Journal.accept(edit self, seen: Journal, next: Moves, opened_as: Day?, to
 fn score_after(moves: Moves) -> Score? {
   night = replay(Frozen.of(Plan(moves.hotel)), moves.floors, named: moves.named)
   score_of(night, moves.is_practice)
+}
+
+// Whatever the journal holds, a night on the page with a trip, a hint or a named limit in today's
+// hotel leaves no try. `accept` never gives one back that day, and begins no shift without one.
+pub proof fn no_try_after_a_look(journal: Journal, today: Day) {
+  spec moves = journal.moves()
+  claim if moves.hotel == hotel_on(today)
+      and (moves.floors.size > 0 or moves.is_practice or moves.named is not none) {
+    not journal.has_try(today)
+  }
 }

@@ -93,11 +93,28 @@ pub fn Logbook.best_streak(self) -> Int {
 
   var best = 0
   for day, _ in @scores {
+    invariant best == 0 or any end: Day { @run_up_to(end) == best }
+    invariant best >= 0
+    invariant every end: Day {
+      _rest.has(end) or @has_star(end + 1) or @run_up_to(end) <= best
+    }
+
     // Each run is counted once, from its end.
     if not @has_star(day + 1) { best = max(best, @run_up_to(day)) }
   }
 
+  prove every day: Day { @run_up_to(day) <= best } by {
+    runs_are_longest_at_their_ends(self, best, day)
+  }
+
   best
+}
+
+proof fn runs_are_longest_at_their_ends(logbook: Logbook, best: Int, day: Day) {
+  require every end: Day { logbook.has_star(end + 1) or logbook.run_up_to(end) <= best }
+  claim logbook.run_up_to(day) <= best
+
+  if logbook.has_star(day + 1) { runs_are_longest_at_their_ends(logbook, best, day + 1) }
 }
 
 fn Logbook.run_up_to(self, last: Int) -> Int {

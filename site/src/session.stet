@@ -141,15 +141,16 @@ pub fn rewind_to(trip_number: Int) {
 
 // Starts a fresh night. Returns false if one is under way, and the player would rather keep it.
 pub fn start(next: Hotel, opened_as: Day?) -> Bool {
-  var given_up: Night? = none, shift_given_up: Day? = none
   loop {
-    // If another tab brings a different night while the question is open, it's asked again.
-    while @night.is_under_way()
-        and not (given_up is some(asked_about)
-          and @night.continues(asked_about)
-          and @journal.shift == shift_given_up) {
-      (given_up, shift_given_up) = (copy @night, @journal.shift)
+    var given_up: Night? = none
+    if @night.is_under_way() {
+      (asked_about, shift) = (copy @night, copy @journal.shift)
       if not await confirm_giving_up() { return false }
+
+      // If another tab has brought a different night meanwhile, the question is asked again.
+      is_same = @night.continues(asked_about) and @journal.shift == shift
+      if @night.is_under_way() and not is_same { continue }
+      given_up = asked_about
     }
 
     // It's refused only over a shift that this tab hadn't heard of, and now shows.
@@ -186,8 +187,9 @@ fn save(next: Moves, given_up: Night? = none, opened_as: Day? = none) -> Bool {
     or (next.hotel == @hotel and not next.floors.is_empty())
     or (given_up is some(asked_about) and @night.continues(asked_about))
 
+  seen = copy @journal
   today.look()
-  (seen, now) = (copy @journal, today.day)
+  now = today.day
   @saved.change(it => it.accept(seen, next, opened_as, now))
 }
 
