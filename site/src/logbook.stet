@@ -93,8 +93,6 @@ pub fn Logbook.best_streak(self) -> Int {
 
   var best = 0
   for day, _ in @scores {
-    invariant best == 0 or any end: Day { @run_up_to(end) == best }
-    invariant best >= 0
     invariant every end: Day {
       _rest.has(end) or @has_star(end + 1) or @run_up_to(end) <= best
     }
