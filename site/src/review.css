@@ -11,42 +11,14 @@
 
 article { display: grid; grid-template-columns: minmax(0, 1fr); gap: 0.6rem }
 h2 { color: var(--brass); font-size: 1.8rem }
-p, li { margin: 0 }
-
-.legend, .steps { display: flex; flex-wrap: wrap; margin: 0; padding: 0; list-style: none }
-.legend { gap: 0.2rem 1.3rem; font-size: 0.875rem }
-.legend li { display: flex; align-items: center; gap: 0.4rem }
-.legend li::before { content: ""; width: 1.3rem; height: 2px; background: var(--tone) }
-.legend .yours::before { height: 9px; border-radius: 5px }
-.survived { --tone: var(--survived) }
-.died { --tone: var(--died) }
-.yours { --tone: var(--brass) }
-
-.tracer { display: flex; flex-wrap: wrap; align-items: center; gap: 0.7rem }
-.tracer select { width: auto }
-
-/* The steps keep to one line, or the tree would jump under the pointer as it traces each limit. */
-.steps { flex: 1 1 20rem; flex-wrap: nowrap; gap: 0.3rem; height: 2.4rem; align-items: center; overflow: auto hidden; scrollbar-width: thin }
-.steps li { padding: 0.15rem 0.55rem; border-radius: 1rem; font-weight: 600; white-space: nowrap }
-.steps [class] { background: color-mix(in srgb, var(--tone) 16%, transparent); color: var(--tone) }
-
-/* The total stays at the edge, and a long route scrolls beneath it. */
-.steps li:last-child { position: sticky; right: 0; padding-inline: 1.3rem 0; border-radius: 0; background: linear-gradient(to right, transparent, var(--night) 0.3rem); container-type: scroll-state }
-
-@container scroll-state(stuck: right) {
-  .steps li::before { content: "…"; position: absolute; left: 0.2rem; color: var(--muted-foreground) }
-}
+p { margin: 0 }
 
 .lesson { display: grid; gap: 0.6rem; margin-top: 0.6rem; padding: 1.1rem; border-radius: 10px; background: var(--panel) }
 h3 { font-size: 1.35rem }
 .caption { color: var(--muted-foreground); font-size: 0.85rem }
-.caption span { color: var(--tone) }
+.caption .survived { color: var(--survived) }
+.caption .died { color: var(--died) }
 
 @media (max-width: 1000px) {
   .review { grid-template-columns: minmax(0, 1fr); padding-inline: 0.8rem }
-}
-
-@media (max-width: 480px) {
-  .steps { gap: 0.2rem; font-size: 0.875rem }
-  .steps [class] { padding-inline: 0.35rem }
 }

@@ -1,23 +1,13 @@
 // After the night: the player's route beside the best strategy.
-import extra/zoomable { Zoomable }
 import ./hindsight { Lesson }
 import ./hotel { Floor }
 import ./night { Night }
 import ./options_chart { OptionsChart }
-import ./paths { Path }
+import ./paths
 import ./session
-import ./tree { Tree }
+import ./tracer { Tracer }
 import ./trip_log { TripLog }
 import ./words
-
-var window_width = Window.size().0
-
-task follow_window {
-  loop {
-    await Window.wait_for(["resize"])
-    @window_width = Window.size().0
-  }
-}
 
 pub view Review(night: Night) {
   <section class="review" id="review" tabindex="-1" aria-label="Your route and the best strategy">
@@ -32,43 +22,8 @@ view Strategy(night: Night) {
 
   <article class="strategy">
     <h2>"The best strategy"</h2>
-    <p class="muted">
-      "Read it from the left. Each bubble is a floor to test, and whatever the limit is, "
-      "no branch runs past the target."
-    </p>
-    <div class="tracer">
-      <select aria-label="Limit to trace" value={Int(@traced)} on.change={@traced = Floor(value)}>
-        for limit in 0..=night.plan.hotel.floors {
-          <option value={limit}>"If the limit is {limit}"</option>
-        }
-      </select>
-      if @best.get(@traced) is some(path) { <Steps path={path}/> }
-    </div>
-    <ul class="legend">
-      <li class="survived">"Up if the card survives"</li>
-      <li class="died">"Down if it dies"</li>
-      <li class="yours">"Your route"</li>
-    </ul>
-    <Zoomable label="The strategy tree">
-      // A narrow window gets a narrower drawing, so that its text doesn't shrink.
-      <Tree
-        night={night}
-        best={@best}
-        traced={@traced}
-        width={@window_width.clamp(440, 720)}
-        on.trace={@traced = value}
-      />
-    </Zoomable>
+    <Tracer night={night} best={@best} traced={edit @traced}/>
   </article>
-}
-
-view Steps(path: Path) {
-  <ol class="steps" aria-label="The best route to that limit">
-    for stop in path.stops {
-      <li class={stop.outcome.name}>"{stop.floor} {words.mark(stop.outcome)}"</li>
-    }
-    <li>"{path.minutes} min"</li>
-  </ol>
 }
 
 view YourNight(night: Night) {

@@ -1,0 +1,55 @@
+// The best strategy's tree, with the controls to trace a limit and to zoom.
+import extra/zoomable { Zoomable }
+import ./hotel { Floor }
+import ./night { Night }
+import ./paths { Path }
+import ./tree { Tree }
+import ./words
+
+var window_width = Window.size().0
+
+task follow_window {
+  loop {
+    await Window.wait_for(["resize"])
+    @window_width = Window.size().0
+  }
+}
+
+pub view Tracer(night: Night, best: [Path], edit traced: Floor) {
+  <p class="muted">
+    "Read it from the left. Each bubble is a floor to test, and whatever the limit is, "
+    "no branch runs past the target."
+  </p>
+  <div class="tracer">
+    <select aria-label="Limit to trace" value={Int(@traced)} on.change={@traced = Floor(value)}>
+      for limit in 0..=night.plan.hotel.floors {
+        <option value={limit}>"If the limit is {limit}"</option>
+      }
+    </select>
+    if best.get(@traced) is some(path) { <Steps path={path}/> }
+  </div>
+  <ul class="legend">
+    <li class="survived">"Up if the card survives"</li>
+    <li class="died">"Down if it dies"</li>
+    <li class="yours">"Your route"</li>
+  </ul>
+  <Zoomable label="The strategy tree">
+    // A narrow window gets a narrower drawing, so that its text doesn't shrink.
+    <Tree
+      night={night}
+      best={best}
+      traced={@traced}
+      width={@window_width.clamp(440, 720)}
+      on.trace={@traced = value}
+    />
+  </Zoomable>
+}
+
+view Steps(path: Path) {
+  <ol class="steps" aria-label="The best route to that limit">
+    for stop in path.stops {
+      <li class={stop.outcome.name}>"{stop.floor} {words.mark(stop.outcome)}"</li>
+    }
+    <li>"{path.minutes} min"</li>
+  </ol>
+}
