@@ -50,6 +50,12 @@ pub fn Journal.has_try(self, today: Day) -> Bool {
   not @has_had_shift(today) and not @spoiled.has(today) and not gives_away(@moves(), today)
 }
 
+// Whether a shift in this hotel is under way, or could still begin today.
+pub fn Journal.is_at_stake(self, hotel: Hotel, today: Day?) -> Bool {
+  (today is some(day) and hotel_on(day) == hotel and @has_try(day))
+    or (@shift is some(begun) and hotel_on(begun) == hotel and @is_shift_under_way())
+}
+
 // Whether a night has an answer, a hint or a review to show for a date's hotel.
 fn gives_away(moves: Moves, day: Day) -> Bool { moves.hotel == hotel_on(day) and moves.has_begun() }
 

@@ -91,6 +91,10 @@ test "the shifts and results are those that a diary of every night gives" (steps
       == not diary.any(it => it.day == today and it.moves.hotel == hotel_on(today))
     for day in 0..=today {
       expect (journal.shift == day) == (shift_of(diary, day) == current)
+      is_untouched = not diary.any(it => it.day == day and it.moves.hotel == hotel_on(day))
+      is_unfinished = shift_of(diary, day) == current and result_of(diary, day, current) is none
+      expect journal.is_at_stake(hotel_on(day), today)
+        == ((day == today and is_untouched) or is_unfinished)
     }
   }
 

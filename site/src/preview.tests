@@ -1,0 +1,43 @@
+import ./daily { hotel_on }
+import ./hotel { Hotel }
+import ./night { replay }
+
+fn look_at(hotel: Hotel, journal: Journal, today: Day?) -> Preview? {
+  preview_of(Frozen.of(Plan(hotel)), journal, today)
+}
+
+fn best_for(hotel: Hotel) -> List<Path> {
+  look_at(hotel, Journal(hotel), none)?.best else panic("no shift is at stake")
+}
+
+test "each limit takes the minutes that the ticket gives" {
+  best = best_for(Hotel { floors: 10, cards: 2, per_trip: 10, per_floor: 1, per_return: 5 })
+  expect best.map(path => path.minutes) == [40, 52, 64, 56, 64, 76, 65, 51, 63, 75, 60]
+}
+
+test "of equally good floors it takes the lowest, at every fork" {
+  best = best_for(Hotel { floors: 8, cards: 2, per_trip: 10, per_floor: 0, per_return: 0 })
+  expect best[8].stops.map(stop => stop.floor) == [2, 5, 7, 8]
+}
+
+test "in any hotel, the longest branch takes the target" (hotel: Hotel) {
+  expect best_for(hotel).map(path => path.minutes).max() == Plan(hotel).target()
+}
+
+// Whether the hotels of the days 58, 59 and 60 can be looked at.
+fn open_hotels(journal: Journal, today: Day) -> List<Bool> {
+  [58, 59, 60].map(day => look_at(hotel_on(Day(day)), journal, today) is not none)
+}
+
+test "a date's tree is held back from its midnight until its shift has a result" {
+  var journal = Journal(hotel_on(59))
+  expect open_hotels(journal, 59) == [true, false, true]
+
+  night = replay(Frozen.of(Plan(hotel_on(59))), [])
+  expect journal.accept(copy journal, journal.moves().with_trip(night, 15), none, 59)
+  expect open_hotels(journal, 59) == [true, false, true]
+  expect open_hotels(journal, 60) == [true, false, false]
+
+  expect journal.accept(copy journal, journal.moves().with_name(20), none, 60)
+  expect open_hotels(journal, 60) == [true, true, false]
+}
