@@ -40,3 +40,15 @@ h3 { grid-column: 1 / -1; font-size: 1.25rem }
 .dial input { grid-column: 1 / -1; width: 100% }
 footer { grid-column: 1 / -1; display: flex; flex-wrap: wrap; align-items: center; justify-content: space-between }
 footer p { margin: 0 }
+
+.preview {
+  display: grid;
+  grid-template-columns: minmax(0, 1fr);
+  gap: 0.6rem;
+  margin-top: 1rem;
+  padding: 0.8rem;
+  border-radius: 8px;
+  background: var(--night);
+}
+
+.preview p { margin: 0 }

@@ -4,13 +4,15 @@ import widgets/dialog
 import ./catalog { Venue }
 import ./daily { Day }
 import ./designs
-import ./hotel { Charge, Height, Hotel, Pace, Spares }
+import ./hotel { Charge, Floor, Height, Hotel, Pace, Spares }
 import ./plan { Plan }
+import ./preview { preview_of }
 import ./records
 import ./results { LastWeek, Streaks }
 import ./session
 import ./stars { Stars }
 import ./today
+import ./tracer { Tracer }
 import ./words
 
 pub view Directory(current: Hotel, on.pick: Hotel, on.pick_day: Day, on.design: Hotel, on.close) {
@@ -95,14 +97,30 @@ view Designer(first: Hotel, on.pick: Hotel) {
     none
   }
 
-  <form class="designer" on.submit={if @design is some(design) { on.pick(design) }}>
+  live plan = @design.map(design => Frozen.of(Plan(design)))
+  var is_shown = false
+  var traced: Floor = 0
+
+  fn set_floors(count: Height) { (@floors, @traced) = (count, min(@traced, count)) }
+
+  fn toggle_strategy() {
+    today.look()
+    (@is_shown, @traced) = (not @is_shown, 0)
+  }
+
+  // The date decides which tree is held back, so the clock is read before a new one is drawn.
+  <form
+    class="designer"
+    on.input={today.look()}
+    on.submit={if @design is some(design) { on.pick(design) }}
+  >
     <h3>"Or design your own"</h3>
     <Dial
       label="Floors"
       least={hotel.fewest_floors}
       most={hotel.most_floors}
       amount={@floors}
-      on.set={@floors = Height(value)}
+      on.set={set_floors(Height(value))}
     />
     <Dial
       label="Cards"
@@ -131,15 +149,35 @@ view Designer(first: Hotel, on.pick: Hotel) {
     />
     <footer>
       <p role="status">
-        if @design is some(design) {
-          "The target would be {words.minutes(Plan(design).target())}."
+        if @plan is some(plan) {
+          "The target would be {words.minutes(plan.target())}."
         } else {
           "Every trip has to cost time. Charge at least a minute a trip, or a minute a floor."
         }
       </p>
-      <button class="primary" disabled={@design is none}>"Start this night"</button>
+      <div class="row">
+        <button type="button" on.click={toggle_strategy()}>
+          if @is_shown { "Hide the best strategy" } else { "Show the best strategy" }
+        </button>
+        <button class="primary" disabled={@design is none}>"Start this night"</button>
+      </div>
     </footer>
   </form>
+  if @is_shown and @plan is some(plan) { <BestStrategy plan={plan} traced={edit @traced}/> }
+}
+
+view BestStrategy(plan: Frozen<Plan>, edit traced: Floor) {
+  live shown = preview_of(plan, session.journal, today.day)
+
+  <section class="preview" aria-label="The best strategy for this design">
+    if @shown is some(shown) {
+      <Tracer night={shown.night} best={shown.best} traced={edit @traced} is_played={false}/>
+    } else {
+      <p role="status">
+        "This is tonight's hotel, so its best strategy is held back until your one try is over."
+      </p>
+    }
+  </section>
 }
 
 view Dial(label: Str, least: Int = 0, most: Int, amount: Int, on.set: Int) {

@@ -22,7 +22,7 @@ view Strategy(night: Night) {
 
   <article class="strategy">
     <h2>"The best strategy"</h2>
-    <Tracer night={night} best={@best} traced={edit @traced}/>
+    <Tracer night={night} best={@best} traced={edit @traced} is_played={true}/>
   </article>
 }
 

@@ -15,7 +15,8 @@ task follow_window {
   }
 }
 
-pub view Tracer(night: Night, best: [Path], edit traced: Floor) {
+// A night that wasn't played has no route to mention.
+pub view Tracer(night: Night, best: [Path], edit traced: Floor, is_played: Bool) {
   <p class="muted">
     "Read it from the left. Each bubble is a floor to test, and whatever the limit is, "
     "no branch runs past the target."
@@ -31,7 +32,7 @@ pub view Tracer(night: Night, best: [Path], edit traced: Floor) {
   <ul class="legend">
     <li class="survived">"Up if the card survives"</li>
     <li class="died">"Down if it dies"</li>
-    <li class="yours">"Your route"</li>
+    if is_played { <li class="yours">"Your route"</li> }
   </ul>
   <Zoomable label="The strategy tree">
     // A narrow window gets a narrower drawing, so that its text doesn't shrink.
@@ -40,6 +41,7 @@ pub view Tracer(night: Night, best: [Path], edit traced: Floor) {
       best={best}
       traced={@traced}
       width={@window_width.clamp(440, 720)}
+      label="The best strategy as a tree{if is_played { ", with your route over it" } else { "" }}"
       on.trace={@traced = value}
     />
   </Zoomable>

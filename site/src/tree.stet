@@ -1,4 +1,4 @@
-// The best strategy as a tree, with the player's route laid over it. Floors go up, as they do in
+// The best strategy as a tree, with any route of the player's laid over it. Floors go up, as they do in
 // the hotel, and time goes across.
 import ./hotel { Floor }
 import ./night { Night }
@@ -57,7 +57,7 @@ fn Frame.sidestep(self, fork: Fork, yours: Path) -> Int {
 }
 
 // `best` has a path for each limit, and the one for `traced` is picked out.
-pub view Tree(night: Night, best: [Path], traced: Floor, width: Int, on.trace: Floor) {
+pub view Tree(night: Night, best: [Path], traced: Floor, width: Int, label: Str, on.trace: Floor) {
   floors = night.plan.hotel.floors
   frame = Frame { width, floors, minutes: max(night.dawn(), night.spent) }
   yours = paths.path_of(night.plan.hotel, night.trips)
@@ -68,7 +68,7 @@ pub view Tree(night: Night, best: [Path], traced: Floor, width: Int, on.trace: F
     class="tree"
     viewBox="0 0 {width} {frame.y(0) + 36}"
     role="img"
-    aria-label="The best strategy as a tree, with your route over it"
+    aria-label={label}
   >
     <Axis frame={frame} target={night.plan.target()} dawn={night.dawn()}/>
     <YourLine frame={frame} path={yours}/>
@@ -133,7 +133,14 @@ view Leaf(frame: Frame, limit: Int, path: Path, is_traced: Bool, on.trace) {
   (x, y) = (frame.x(path.minutes), frame.y(limit))
   labels = frame.width - label_width + bubble_width / 2 + 2
 
-  <g class="leaf" class.traced={is_traced} data-limit={limit} on.pointerenter={on.trace()}>
+  // A row that slides under a resting pointer is entered too, so it takes a move or a touch.
+  <g
+    class="leaf"
+    class.traced={is_traced}
+    data-limit={limit}
+    on.pointermove={on.trace()}
+    on.pointerdown={on.trace()}
+  >
     <rect class="lane" y={y - row_height / 2} width={frame.width} height={row_height} rx="4"/>
     <path class="leader" d="M{x} {y}H{labels - 4}"/>
     <path class="branch {last.outcome.name}" d={frame.elbow(last, limit, path.minutes)}/>
