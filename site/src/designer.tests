@@ -1,3 +1,4 @@
+import random
 import test_tabs { BrowserTab, css, open_tab, wait }
 import ./helpers { clock_at, dials, figures, guess, logged, pick, ride_to, set_dials, win }
 
@@ -135,6 +136,86 @@ test "a row that comes under a resting pointer isn't traced, but one that's touc
 
   tab.tap(css(".leaf[data-limit='3']"))
   expect traced(tab)[0] == "limit 3" and tab.count(css(".leaf")) == 14
+}
+
+test "the tallest, slowest design fits a phone" {
+  set_time_limit(2m)
+  width = each(320, 390)
+  tab = open_tab("/")
+  tab.resize(width, 800)
+  look_at(tab, [40, 1, 60, 3, 60])
+  totals = tab.texts(css(".leaf .total"))
+  expect target_and_dawn(tab)[0] == "target 2700"
+  expect [0, 39, 40].map(limit => totals[limit]) == ["126 min", "2700 min", "2520 min"]
+  trace_limit(tab, 39)
+  expect not tab.overflows_horizontally(css("html, .directory, .designer, .preview"))
+
+  tab.type("Cards", "4")
+  expect target_and_dawn(tab)[0] == "target 882" and first_floor(tab) == "22"
+  expect not tab.overflows_horizontally(css("html, .directory, .designer, .preview"))
+  for control in dials + ["Hide the best strategy", "Start this night", "Zoom in"] {
+    tab.focus(control)
+    box = tab.bounding_box(control)
+    expect box.x >= 0.0 and box.x + box.width <= F64(width)
+    expect box.y >= 0.0 and box.y + box.height <= 800.0
+  }
+}
+
+test "the tree comes into view with the sliders, which stay put however it changes" {
+  set_time_limit(2m)
+  (width, height) = each((390, 800), (1366, 700), (1366, 1400))
+  tab = open_tab("/")
+  tab.resize(width, height)
+  look_at(tab, [40, 3, 20, 0, 10])
+  slider = tab.bounding_box("Floors")
+  expect slider.y >= 0.0 and tab.bounding_box(css(".tree")).y + 50.0 < F64(height)
+  for (dial, amount) in [("Floors", "4"), ("Minutes a trip", "0"), ("Minutes a trip", "1")] {
+    tab.type(dial, amount)
+    expect tab.bounding_box("Floors") == slider
+  }
+}
+
+test "the tree is shown, traced, zoomed and hidden by keyboard, and no key moves the porter" {
+  tab = open_tab("/")
+  tab.click("Hotels")
+  tab.focus("Minutes at the desk")
+  for key in ["tab", "enter"] { tab.press(key) }
+  expect tab.is_focused("Hide the best strategy") and traced(tab)[0] == "limit 0"
+  for key in ["tab", "tab", "down"] { tab.press(key) }
+  expect tab.is_focused("Limit to trace") and traced(tab)[0] == "limit 1"
+
+  whole = tab.bounding_box(css(".tree")).width
+  for key in ["tab", "+", "t", "h"] { tab.press(key) }
+  wait(2s)
+  expect tab.bounding_box(css(".tree")).width > whole and tab.stored(:local, "night") is none
+  tab.press_in("Hide the best strategy", "space")
+  expect not has_tree(tab) and tab.is_focused("Show the best strategy")
+
+  // Enter on a slider still starts the night.
+  for key in ["space", "shift+tab", "enter"] { tab.press(key) }
+  expect tab.count(css("dialog")) == 0 and tab.stored(:local, "design") is not none
+}
+
+test "wherever the sliders go, the longest branch is the designer's target, and nothing is saved" {
+  set_time_limit(3m)
+  var rng = random.new(each(0..2))
+  tab = open_tab("/")
+  ride_to(tab, [16])
+  saved = tab.stored(:local, "night")
+  look_at(tab, small_design)
+  for _ in 0..25 {
+    dial = rng.below(dials.size)
+    (least, most) = [(4, 40), (1, 4), (1, 60), (0, 3), (0, 60)][dial]
+    tab.type(dials[dial], "{least + rng.below(most + 1 - least)}")
+
+    totals = tab.texts(css(".leaf .total")).filter_map(text => text.strip_suffix(" min")?.to_int())
+    longest = totals.max() else panic("a tree has leaves")
+    expect tab.value("Floors") == "{totals.size - 1}"
+    expect tab.is_visible("The target would be {longest} minutes.")
+    expect target_and_dawn(tab) == ["target {longest}", "dawn {longest + 30}"]
+  }
+
+  expect tab.stored(:local, "night") == saved and tab.stored(:local, "design") is none
 }
 
 // These are the hotels of 2027-03-01, on which a test begins, and of the day after.

@@ -35,11 +35,14 @@ h3 { grid-column: 1 / -1; font-size: 1.25rem }
 
 .logbook-title { margin: 1rem 0 0 }
 
-.designer { max-width: none; column-gap: 1.5rem }
+.designer { max-width: none; column-gap: 1.5rem; scroll-margin-top: 1rem }
 .dial { display: grid; grid-template-columns: 1fr auto }
 .dial input { grid-column: 1 / -1; width: 100% }
 footer { grid-column: 1 / -1; display: flex; flex-wrap: wrap; align-items: center; justify-content: space-between }
-footer p { margin: 0 }
+footer p { flex: 1 1 15rem; margin: 0 }
+
+/* This keeps its height as the tree shrinks or goes, or a slider would slip from under the pointer. */
+.preview-room { min-height: min(100dvh - 16rem, 66rem) }
 
 .preview {
   display: grid;
@@ -52,3 +55,8 @@ footer p { margin: 0 }
 }
 
 .preview p { margin: 0 }
+
+/* On a phone, the tree takes the dialog's margins too. */
+@media (max-width: 480px) {
+  .preview { margin-inline: -1.5rem; padding-inline: 0.5rem; border-radius: 0 }
+}

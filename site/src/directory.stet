@@ -106,11 +106,13 @@ view Designer(first: Hotel, on.pick: Hotel) {
   fn toggle_strategy() {
     today.look()
     (@is_shown, @traced) = (not @is_shown, 0)
+    if @is_shown { Window.scroll_to("designer") }
   }
 
   // The date decides which tree is held back, so the clock is read before a new one is drawn.
   <form
     class="designer"
+    id="designer"
     on.input={today.look()}
     on.submit={if @design is some(design) { on.pick(design) }}
   >
@@ -163,7 +165,11 @@ view Designer(first: Hotel, on.pick: Hotel) {
       </div>
     </footer>
   </form>
-  if @is_shown and @plan is some(plan) { <BestStrategy plan={plan} traced={edit @traced}/> }
+  if @is_shown {
+    <div class="preview-room">
+      if @plan is some(plan) { <BestStrategy plan={plan} traced={edit @traced}/> }
+    </div>
+  }
 }
 
 view BestStrategy(plan: Frozen<Plan>, edit traced: Floor) {
