@@ -261,3 +261,9 @@ test "midnight takes the new date's tree away, and a shift keeps its own back un
   guess(other)
   expect first_floor(tab) == "15"
 }
+
+test "the rules mention the button" {
+  tab = open_tab("/")
+  tab.click("Rules")
+  expect tab.has_text(css(".help"), "“Show the best strategy” draws the tree for any hotel")
+}

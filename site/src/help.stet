@@ -42,6 +42,11 @@ pub view Help(hotel: Hotel, on.close) {
       "It's under Hotels. Your streak counts the dates in a row with a star, up to today, or to "
       "yesterday until today has a result. Copy result gives a line and a link that give away no floor."
     </p>
+    <p>
+      <strong>"Ask “what if?” "</strong>
+      "Under Hotels, “Show the best strategy” draws the tree for any hotel that you design, without "
+      "starting it, though tonight's has to wait until your try is over."
+    </p>
     <shortcuts.Sheet class="wide-only" commands={keys.commands}/>
     <button class="primary" on.click={on.close()}>"To the elevator"</button>
   </dialog.Dialog>
