@@ -140,6 +140,14 @@ pub fn Journal.accept(edit self, seen: Journal, next: Moves, opened_as: Day?, to
       == (was.has_try(day) and not gives_away(seen.moves(), day) and not gives_away(next, day))
   }
 
+  // Once a date's hotel isn't at stake, and its tree may have been seen, no move that day brings
+  // that date a result.
+  claim every day: Day {
+    if not was.is_at_stake(hotel_on(day), today) {
+      not @is_at_stake(hotel_on(day), today) and @logbook.score_on(day) == was.logbook.score_on(day)
+    }
+  }
+
   claim never panics
   claim terminates
 

@@ -1,7 +1,7 @@
 // Routes as points in time and height, ready to be drawn.
 import ./hotel { Floor, Hotel }
 import ./night { Night, Trip }
-import ./position { Outcome }
+import ./position { Outcome, opening }
 import ./strategy
 
 // A card is tried on a floor, this many minutes into the night.
@@ -26,7 +26,7 @@ pub fn path_of(hotel: Hotel, trips: [Trip]) -> Path {
 }
 
 // There's a stop for each trip, timed after the earlier trips and its own ride up.
-spec fn is_path_of(hotel: Hotel, trips: [Trip], path: Path) -> Bool {
+pub spec fn is_path_of(hotel: Hotel, trips: [Trip], path: Path) -> Bool {
   path.minutes == trips.sum(trip => trip.minutes)
     and path.stops.size == trips.size
     and every i, trip in trips {
@@ -161,6 +161,15 @@ proof fn same_fork(
   claim fork_at(first, i) == fork_at(second, j)
 
   strategy.one_place_for_each_floor(night, a, b, i, j)
+}
+
+// Some branch takes the whole of the target.
+pub proof fn a_path_takes_the_target(night: Night) {
+  claim any path in best_paths(night) { path.minutes == night.plan.target() }
+
+  strategy.hardest_route_takes_the_target(night)
+  limit = strategy.hardest_limit(night, opening(night.plan.hotel))
+  prove best_paths(night)[limit].minutes == night.plan.target()
 }
 
 // The line that's drawn for a perfect night is the tree's own path to its limit.

@@ -1,7 +1,7 @@
 // The best strategy, as the route that it takes for each limit that the hotel might have.
 import ./choices
 import ./hotel { Floor, Hotel }
-import ./minimax { is_best, is_lowest_best, least_time, worst_time }
+import ./minimax { is_best, is_lowest_best, least_time, worst_outcome, worst_time }
 import ./night { Night, Trip, is_walk, position_after }
 import ./position { Outcome, Position, opening }
 
@@ -128,6 +128,42 @@ pub proof fn perfect_night_is_a_route(night: Night) {
   walk_narrows(night.plan.hotel, best)
   prove is_route(night, night.trips)
   routes_agree(night, night.trips, best, limit, min(night.trips.size, best.size))
+}
+
+// The limit that's left if the best strategy goes on from here, and every answer is the worst.
+pub spec fn hardest_limit(night: Night, position: Position) -> Floor {
+  require position.highest <= night.plan.hotel.floors
+  decreases position.highest - position.lowest
+  claim position.allows(result)
+
+  if not position.can_test(position.highest) { return position.lowest }
+  floor = next_floor(night, position)
+  hardest_limit(night, position.after(floor, worst_outcome(night.plan.hotel, position, floor)))
+}
+
+// The route to that limit takes the whole of the target.
+pub proof fn hardest_route_takes_the_target(night: Night) {
+  spec limit = hardest_limit(night, opening(night.plan.hotel))
+  claim route(night, limit).sum(trip => trip.minutes) == night.plan.target()
+
+  trips = route(night, limit)
+  never_gets_ahead(night, trips, limit, trips.size)
+}
+
+// On the way to the hardest limit, the time spent and the least that's left add up to the target.
+proof fn never_gets_ahead(night: Night, trips: [Trip], limit: Floor, count: Size) {
+  spec hotel = night.plan.hotel
+
+  require is_route(night, trips), count <= trips.size
+  require limit == hardest_limit(night, opening(hotel))
+  require every trip in trips { trip.agrees_with(limit) }
+
+  spec position = position_after(hotel, trips[..count])
+  claim position.highest <= hotel.floors and hardest_limit(night, position) == limit
+  claim trips[..count].sum(trip => trip.minutes) + least_time(hotel, position)
+    == night.plan.target()
+
+  if count > 0 { never_gets_ahead(night, trips, limit, count - 1) }
 }
 
 // Two routes are the same for as long as some limit fits both.

@@ -1,5 +1,5 @@
-// The best strategy as a tree, with any route of the player's laid over it. Floors go up, as they do in
-// the hotel, and time goes across.
+// The best strategy as a tree, with any route of the player's laid over it. Floors go up, as they
+// do in the hotel, and time goes across.
 import ./hotel { Floor }
 import ./night { Night }
 import ./paths { Fork, Path, Stop }
@@ -64,12 +64,7 @@ pub view Tree(night: Night, best: [Path], traced: Floor, width: Int, label: Str,
   forks = paths.forks(best)
   on_route = best.get(traced)?.stops else []
 
-  <svg
-    class="tree"
-    viewBox="0 0 {width} {frame.y(0) + 36}"
-    role="img"
-    aria-label={label}
-  >
+  <svg class="tree" viewBox="0 0 {width} {frame.y(0) + 36}" role="img" aria-label={label}>
     <Axis frame={frame} target={night.plan.target()} dawn={night.dawn()}/>
     <YourLine frame={frame} path={yours}/>
     for limit, path in best key limit {
