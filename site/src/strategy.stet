@@ -126,6 +126,8 @@ pub proof fn perfect_night_is_a_route(night: Night) {
   best = route(night, limit)
   walk_narrows(night.plan.hotel, night.trips)
   walk_narrows(night.plan.hotel, best)
+
+  // Every floor of a perfect night was a best one, so the strategy would have chosen it too.
   prove is_route(night, night.trips)
   routes_agree(night, night.trips, best, limit, min(night.trips.size, best.size))
 }
