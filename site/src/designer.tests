@@ -1,6 +1,6 @@
 import random
 import test_tabs { BrowserTab, css, open_tab, wait }
-import ./helpers { clock_at, dials, figures, guess, logged, pick, ride_to, set_dials, win }
+import ./helpers { clock_at, dials, figures, guess, logged, look_at, pick, ride_to, set_dials, win }
 
 with test_tabs
 
@@ -8,12 +8,6 @@ const small_design: List<Int> = [10, 2, 10, 1, 5]
 
 // Floors 2, 3 and 4 are equally good first tests here.
 const tied_design: List<Int> = [8, 2, 10, 0, 0]
-
-fn look_at(tab: BrowserTab, amounts: [Int]) {
-  tab.click("Hotels")
-  set_dials(tab, amounts)
-  tab.click("Show the best strategy")
-}
 
 fn trace_limit(tab: BrowserTab, limit: Int) {
   tab.type(css(".preview select"), "If the limit is {limit}")

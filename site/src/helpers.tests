@@ -29,6 +29,13 @@ pub fn set_dials(tab: BrowserTab, amounts: [Int]) {
   for i, amount in amounts { tab.type(dials[i], "{amount}") }
 }
 
+// Shows a design's best strategy.
+pub fn look_at(tab: BrowserTab, amounts: [Int]) {
+  tab.click("Hotels")
+  set_dials(tab, amounts)
+  tab.click("Show the best strategy")
+}
+
 // The minutes spent, the target and dawn.
 pub fn figures(tab: BrowserTab) -> List<Text> { tab.texts(css(".status-board dd")) }
 
