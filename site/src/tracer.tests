@@ -1,5 +1,7 @@
+import random
 import test_tabs { BrowserTab, css, open_blank_tab, open_tab, wait }
-import ./helpers { look_at, perfect_route, win }
+import ./helpers { look_at, perfect_route, save_night, win }
+import ./hotel { Hotel }
 
 with test_tabs
 
@@ -57,4 +59,117 @@ test "a swipe over either tree scrolls it, and only a tap picks a limit" {
   win(tab, perfect_route, 20)
   swipe_up(tab, 21)
   expect traced(tab)[0] == "limit 20" and traced(tab).last() == "226 min"
+}
+
+type Gesture =
+  | list
+  | click
+  | tap
+  | point
+  | right_click
+  | wheel
+  | drag_along
+  | drag_across
+  | slide_along
+  | slide_across
+  | broken_touch
+  | pinch
+  | double_click
+  | double_tap
+  | zoom_key
+
+const frame: Text = css(".zoomable-frame")
+
+// Makes a gesture at a point of the frame, however the tree is zoomed. The list picks `limit`.
+fn make(tab: BrowserTab, gesture: Gesture, x: F64, y: F64, limit: Int) {
+  tab.point_at(frame, x, y)
+  match gesture {
+    :list => tab.type("Limit to trace", "If the limit is {limit}")
+    :click => press_mouse(tab)
+    :tap => touch(tab, x, y)
+    :point => tab.point_at(frame, x, y + 40.0)
+    :right_click => tab.right_click(frame)
+    :wheel => tab.scroll_by(frame, 0.0, 40.0)
+    :drag_along | :drag_across => {
+      tab.pointer_down()
+      tab.point_at(frame, x + 60.0, if gesture == :drag_along { y } else { y + 40.0 })
+      tab.pointer_up()
+    }
+    :slide_along | :slide_across => {
+      tab.finger_down(frame, x, y)
+      tab.finger_move(frame, x + 30.0, if gesture == :slide_along { y } else { y + 60.0 })
+      tab.finger_up()
+    }
+    :broken_touch => {
+      tab.finger_down(frame, x, y)
+      tab.cancel_touch()
+    }
+    :pinch => {
+      tab.finger_down(frame, x, y)
+      tab.finger_down(frame, x + 60.0, y, finger: 2)
+      tab.finger_move(frame, x + 120.0, y, finger: 2)
+      for finger in [2, 1] { tab.finger_up(finger: finger) }
+    }
+    :double_click => tab.double_click(frame)
+    :double_tap => for _ in 0..2 { touch(tab, x, y) }
+    :zoom_key => tab.press_in(frame, ["+", "-", "0", "down"][limit % 4])
+  }
+
+  wait(1s)
+}
+
+fn press_mouse(tab: BrowserTab) {
+  tab.pointer_down()
+  tab.pointer_up()
+}
+
+fn touch(tab: BrowserTab, x: F64, y: F64) {
+  tab.finger_down(frame, x, y)
+  tab.finger_up()
+}
+
+// The limits whose rows have their middles well inside the frame, and how far down it those are.
+fn rows_in_reach(tab: BrowserTab) -> List<(Int, F64)> {
+  outer = tab.bounding_box(frame)
+  var rows = List<(Int, F64)>()
+  for limit, lane in tab.bounding_boxes(css(".lane")) {
+    y = lane.y + lane.height / 2.0 - outer.y
+    if 10.0 < y < outer.height - 50.0 { rows.push((limit, y)) }
+  }
+
+  rows
+}
+
+test "in either tree, zoomed or not, only the list, a click or a tap changes the traced limit" {
+  set_time_limit(3m)
+  (is_review, seed) = (each(false, true), each(0..2))
+  tab = open_tab("/")
+  tab.resize(1280, 900)
+  if is_review {
+    hotel = Hotel { floors: 10, cards: 2, per_floor: 1, per_trip: 10, per_return: 5 }
+    save_night(tab, hotel, [], named: 0)
+  } else {
+    look_at(tab, [10, 2, 10, 1, 5])
+  }
+
+  var rng = random.new(seed + if is_review { 2 } else { 0 }), picked = 0
+  var gestures = List<Gesture>()
+  for _ in 0..2 { gestures.extend(Gesture.all) }
+  rng.shuffle(edit gestures)
+  for gesture in gestures {
+    if rng.below(3) == 0 { tab.press_in(frame, "0") }
+    rows = rows_in_reach(tab).filter(((limit, _)) => limit != picked)
+    (limit, y) = rows[rng.below(rows.size)]
+    make(tab, gesture, F64(50 + rng.below(400)), y, limit)
+    if gesture is :list | :click | :tap { picked = limit }
+    expect "{traced(tab)[0]} after {gesture.name}" == "limit {picked} after {gesture.name}"
+  }
+}
+
+test "a double click or a double tap still zooms" {
+  tab = open_tab("/")
+  look_at(tab, [10, 2, 10, 1, 5])
+  whole = tab.bounding_box(css(".tree")).width
+  make(tab, each(Gesture.double_click, Gesture.double_tap), 200.0, 100.0, 0)
+  expect tab.bounding_box(css(".tree")).width > whole
 }
