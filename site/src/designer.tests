@@ -35,7 +35,7 @@ test "a design's tree has its target, its dawn and each limit's minutes, and not
   expect traced(tab) == ["limit 0", "4 ✕", "1 ✕", "40 min"]
   trace_limit(tab, 5)
   expect traced(tab) == ["limit 5", "4 ✓", "7 ✕", "5 ✓", "6 ✕", "76 min"]
-  tab.hover(css(".leaf[data-limit='7']"))
+  tab.click(css(".leaf[data-limit='7']"))
   expect traced(tab) == ["limit 7", "4 ✓", "7 ✓", "8 ✕", "51 min"]
 
   expect tab.count(css(".stop, .your-line, .trip-log, .lesson")) == 0
@@ -121,7 +121,7 @@ test "the review's tree follows the player on a tie, and the designer's doesn't"
 test "a row that comes under a resting pointer isn't traced, but one that's touched is" {
   tab = open_tab("/")
   look_at(tab, small_design)
-  tab.hover(css(".leaf[data-limit='7']"))
+  tab.click(css(".leaf[data-limit='7']"))
   for _ in 0..3 {
     tab.press_in("Floors", "right")
     wait(1s)

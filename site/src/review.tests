@@ -76,7 +76,7 @@ test "any limit's route can be traced" {
   tab.type("Limit to trace", "If the limit is 16")
   expect tab.texts(css(".steps li")) == ["16 ✓", "22 ✕", "18 ✕", "17 ✕", "224 min"]
   expect tab.texts(css(".fork.traced")) == ["16", "17", "18", "22"]
-  tab.hover(css(".leaf[data-limit='20']"))
+  tab.click(css(".leaf[data-limit='20']"))
   expect tab.texts(css(".steps li")).last() == "226 min"
 }
 

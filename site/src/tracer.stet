@@ -1,4 +1,5 @@
 // The best strategy's tree, with the controls to trace a limit and to zoom.
+import extra/gestures
 import extra/zoomable { Zoomable }
 import ./hotel { Floor }
 import ./night { Night }
@@ -17,6 +18,20 @@ task follow_window {
 
 // A night that wasn't played has no route to mention.
 pub view Tracer(night: Night, best: [Path], edit traced: Floor, is_played: Bool) {
+  var taps = gestures.Taps.new()
+  var clicked: Floor? = none
+  var traced_before: Floor = 0
+
+  // The frame hears a click after its row does. A double one zooms, so its first pick is undone.
+  fn finish_click(event: PointerEvent) {
+    limit = @clicked.take() else @traced
+    if @taps.is_double(event) {
+      @traced = @traced_before
+    } else {
+      (@traced_before, @traced) = (@traced, limit)
+    }
+  }
+
   <p class="muted">
     "Read it from the left. Each bubble is a floor to test, and whatever the limit is, "
     "no branch runs past the target."
@@ -34,7 +49,7 @@ pub view Tracer(night: Night, best: [Path], edit traced: Floor, is_played: Bool)
     <li class="died">"Down if it dies"</li>
     if is_played { <li class="yours">"Your route"</li> }
   </ul>
-  <Zoomable label="The strategy tree">
+  <Zoomable label="The strategy tree" role="presentation" on.click={finish_click(event)}>
     // A narrow window gets a narrower drawing, so that its text doesn't shrink.
     <Tree
       night={night}
@@ -42,7 +57,7 @@ pub view Tracer(night: Night, best: [Path], edit traced: Floor, is_played: Bool)
       traced={@traced}
       width={@window_width.clamp(440, 720)}
       label="The best strategy as a tree{if is_played { ", with your route over it" } else { "" }}"
-      on.trace={@traced = value}
+      on.trace={@clicked = value}
     />
   </Zoomable>
 }

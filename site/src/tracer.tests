@@ -166,10 +166,33 @@ test "in either tree, zoomed or not, only the list, a click or a tap changes the
   }
 }
 
-test "a double click or a double tap still zooms" {
+test "two clicks or taps zoom if they're close together, and otherwise pick" {
+  set_time_limit(3m)
+  is_touch = each(false, true)
   tab = open_tab("/")
   look_at(tab, [10, 2, 10, 1, 5])
   whole = tab.bounding_box(css(".tree")).width
-  make(tab, each(Gesture.double_click, Gesture.double_tap), 200.0, 100.0, 0)
-  expect tab.bounding_box(css(".tree")).width > whole
+  pairs = [
+    (0ms, 0.0, true),
+    (250ms, 0.0, true),
+    (0ms, 12.0, true),
+    (450ms, 0.0, false),
+    (0ms, 35.0, false),
+  ]
+
+  for (pause, distance, zooms) in pairs {
+    tab.type("Limit to trace", "If the limit is 0")
+    tab.press_in(frame, "0")
+    wait(1s)
+    (limit, y) = rows_in_reach(tab)[7]
+    for x in [200.0, 200.0 + distance] {
+      tab.point_at(frame, x, y)
+      if is_touch { touch(tab, x, y) } else { press_mouse(tab) }
+      wait(pause)
+    }
+
+    wait(1s)
+    expect (tab.bounding_box(css(".tree")).width > whole) == zooms
+    expect traced(tab)[0] == "limit {if zooms { 0 } else { limit }}"
+  }
 }

@@ -25,6 +25,7 @@ path { fill: none; stroke-linejoin: round }
 .your-line { stroke: var(--brass); stroke-width: 9; stroke-linecap: round; opacity: 0.42 }
 .stop rect { fill: var(--brass); stroke: var(--night) }
 
+.leaf { cursor: pointer }
 .lane { fill: transparent }
 .leader { stroke: #ffffff26; stroke-dasharray: 1 4 }
 .leaf circle { fill: #dfe3f7 }
@@ -33,3 +34,7 @@ path { fill: none; stroke-linejoin: round }
 .total { text-anchor: end }
 .leaf.traced .lane { fill: #ffffff14 }
 .leaf.traced text { fill: white }
+
+@media (hover: hover) {
+  .leaf:hover .lane { stroke: var(--line) }
+}

@@ -128,14 +128,7 @@ view Leaf(frame: Frame, limit: Int, path: Path, is_traced: Bool, on.trace) {
   (x, y) = (frame.x(path.minutes), frame.y(limit))
   labels = frame.width - label_width + bubble_width / 2 + 2
 
-  // A row that slides under a resting pointer is entered too, so it takes a move or a touch.
-  <g
-    class="leaf"
-    class.traced={is_traced}
-    data-limit={limit}
-    on.pointermove={on.trace()}
-    on.pointerdown={on.trace()}
-  >
+  <g class="leaf" class.traced={is_traced} data-limit={limit} on.click={on.trace()}>
     <rect class="lane" y={y - row_height / 2} width={frame.width} height={row_height} rx="4"/>
     <path class="leader" d="M{x} {y}H{labels - 4}"/>
     <path class="branch {last.outcome.name}" d={frame.elbow(last, limit, path.minutes)}/>
