@@ -89,3 +89,5 @@ pub fn logged(tab: BrowserTab, days: Int = 1) -> List<Text> {
   tab.click("Close")
   shown
 }
+
+pub const no_hint = "No hint was given, because this device can't save. Your night still counts."

@@ -1,6 +1,6 @@
 import test_tabs { BrowserTab, css, open_tab, wait }
 import ./catalog { Venue }
-import ./helpers { figures, night_text, perfect_route, ride_to, save_night }
+import ./helpers { figures, night_text, no_hint, perfect_route, place, ride_to, save_night, win }
 
 with test_tabs
 
@@ -306,6 +306,26 @@ test "a hint isn't answered if a reload would bring the night back as one that c
   expect tab.has_text(css(".narration"), "day porter")
   tab.reload()
   expect tab.texts(css(".venue-name")) == ["The Grand · practice"]
+}
+
+test "a night earns its stars after two hints are held back" {
+  set_time_limit(2m)
+  tab = open_tab("/")
+  ride_to(tab, [16])
+  tab.set_storage_full(true)
+  for _ in 0..2 {
+    tab.click("Hint")
+    expect place(tab) == "The Grand" and tab.is_visible(no_hint)
+    expect not tab.has_text(css(".narration"), "day porter") and tab.is_visible("Test floor 23")
+  }
+
+  tab.set_storage_full(false)
+  ride_to(tab, [22])
+  expect not tab.screen().contains("No hint")
+  win(tab, [18, 19, 20, 21], 20)
+  tab.reload()
+  tab.click("Hotels")
+  expect tab.name_of(css(".venue[aria-label='The Grand'] .rating")) == "3 of 3 stars"
 }
 
 test "whenever storage fills up, no trip of a hinted night comes back in one that counts" {

@@ -1,6 +1,6 @@
 import test_tabs { BrowserTab, css, open_tab, wait }
 import ./helpers {
-  clock_at, figures, guess, logged, pick, place, ride_to, set_dials, tonights_route, win,
+  clock_at, figures, guess, logged, no_hint, pick, place, ride_to, set_dials, tonights_route, win,
 }
 
 with test_tabs
@@ -42,6 +42,41 @@ test "a hint that would cost the shift asks first" {
   expect tab.count(css(".earned")) == 0 and tab.has_text(css(".verdict"), "☆☆☆ took a hint")
   tab.reload()
   expect logged(tab) == ["☆☆☆ took a hint", "Streak 0 · best 0"]
+}
+
+// Makes a trip in tonight's hotel, and agrees to a hint while storage is full.
+fn refused_a_hint() -> BrowserTab {
+  tab = open_tonight()
+  ride_to(tab, [15])
+  tab.set_storage_full(true)
+  tab.click("Hint")
+  tab.click("Take the hint")
+  expect place(tab) == "2027-03-01 · shift" and figures(tab)[0] == "70 min"
+  expect logged(tab)[0] == "under way" and tab.is_visible("Test floor 23")
+  expect tab.is_visible(no_hint) and not is_advising(tab)
+  tab.set_storage_full(false)
+  tab
+}
+
+test "a shift goes on after a hint is held back" {
+  set_time_limit(2m)
+  tab = refused_a_hint()
+  win(tab, [21, 17, 16], 15)
+  expect logged(tab)[0] == "★★★ 487 min"
+  tab.reload()
+  expect logged(tab)[0] == "★★★ 487 min"
+}
+
+test "a hint that was held back asks again, and costs the shift once it's given" {
+  tab = refused_a_hint()
+  tab.click("Hint")
+  expect is_warning(tab)
+  tab.click("Take the hint")
+  expect tab.has_text(css(".narration"), "says to try floor 21.")
+  expect not tab.screen().contains("No hint")
+  expect place(tab) == "2027-03-01 · practice" and logged(tab)[0] == "☆☆☆ took a hint"
+  tab.reload()
+  expect place(tab) == "2027-03-01 · practice" and logged(tab)[0] == "☆☆☆ took a hint"
 }
 
 test "with no hint to give, the key asks nothing and costs nothing" {
