@@ -1,6 +1,10 @@
+import random
 import test_tabs { BrowserTab, css, open_tab, wait }
 import ./catalog { Venue }
-import ./helpers { figures, night_text, no_hint, perfect_route, place, ride_to, save_night, win }
+import ./helpers {
+  figures, logged, night_text, no_hint, perfect_route, pick, place, ride_to, save_night,
+  tonights_route, win,
+}
 
 with test_tabs
 
@@ -344,4 +348,67 @@ test "whenever storage fills up, no trip of a hinted night comes back in one tha
   tab.reload()
   counts_again = tab.count(css(".piece")) > 0 and tab.texts(css(".venue-name")) == ["The Grand"]
   expect is_answered == not counts_again
+}
+
+// How far a night has gone along its best route, and whether a hint was shown in it.
+data Progress { trips: Int = 0, is_hinted: Bool = false }
+
+type Happening = trip | hint | fill | free | reload
+
+test "however storage comes and goes, asking for a hint costs the stars just when it's shown" {
+  set_time_limit(3m)
+  (is_tonight, seed) = (each(false, true), each(0..6))
+  (route, limit) = if is_tonight { (tonights_route, 15) } else { (perfect_route, 20) }
+  tab = open_tab("/")
+  if is_tonight { pick(tab, "Tonight's hotel") }
+
+  // Most of the series begin where a hint would be held back.
+  var rng = random.new(if is_tonight { seed + 6 } else { seed })
+  var series: List<Happening> = if seed < 4 { [:trip, :fill] } else { [] }
+  for _ in 0..8 {
+    series.push([Happening.trip, :trip, :hint, :hint, :hint, :fill, :free, :reload][rng.below(8)])
+  }
+
+  var shown = Progress {}, kept = Progress {}, is_full = false
+  for happening in series {
+    match happening {
+      :trip => if shown.trips + 1 < route.size {
+        ride_to(tab, [route[shown.trips]])
+        shown.trips += 1
+        if not is_full { kept = shown }
+      }
+      :hint => {
+        before = (tab.texts(css(".status-board, .controls")), logged(tab))
+        tab.click("Hint")
+        if is_tonight and not shown.is_hinted { tab.click("Take the hint") }
+        is_held_back = is_full and kept.trips > 0 and not kept.is_hinted
+        expect tab.has_text(css(".narration"), "day porter") == not is_held_back
+        if is_held_back {
+          expect (tab.texts(css(".status-board, .controls")), logged(tab)) == before
+        } else {
+          shown.is_hinted = true
+          if not is_full { kept = shown }
+        }
+
+        expect tab.screen().contains(no_hint) == is_held_back
+      }
+      :fill => is_full = true
+      :free => is_full = false
+      :reload => {
+        tab.reload()
+        shown = kept
+      }
+    }
+
+    tab.set_storage_full(is_full)
+    expect place(tab).ends_with("practice") == shown.is_hinted
+  }
+
+  tab.set_storage_full(false)
+  win(tab, route[shown.trips..], limit)
+  tab.reload()
+  expect tab.count(css(".verdict .earned")) == if shown.is_hinted { 0 } else { 3 }
+  if is_tonight {
+    expect logged(tab)[0] == if shown.is_hinted { "☆☆☆ took a hint" } else { "★★★ 487 min" }
+  }
 }
