@@ -128,7 +128,13 @@ view Leaf(frame: Frame, limit: Int, path: Path, is_traced: Bool, on.trace) {
   (x, y) = (frame.x(path.minutes), frame.y(limit))
   labels = frame.width - label_width + bubble_width / 2 + 2
 
-  <g class="leaf" class.traced={is_traced} data-limit={limit} on.click={on.trace()}>
+  <g
+    class="leaf"
+    class.traced={is_traced}
+    data-limit={limit}
+    role="presentation"
+    on.click={on.trace()}
+  >
     <rect class="lane" y={y - row_height / 2} width={frame.width} height={row_height} rx="4"/>
     <path class="leader" d="M{x} {y}H{labels - 4}"/>
     <path class="branch {last.outcome.name}" d={frame.elbow(last, limit, path.minutes)}/>
