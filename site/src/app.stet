@@ -25,19 +25,35 @@ import ./words
 with Copier = BrowserCopier {}
 
 // Only these may save anything, so no handler can get round the rules on practice and stars.
-claim never uses Storage.set except [session.save, records.note, designs.remember, sound.toggle]
+claim never uses Storage.set except [
+  session.save,
+  session.hold_back,
+  records.note,
+  designs.remember,
+  sound.toggle,
+]
 
-// A hint is shown only once the night has been saved as practice.
+// A hint is shown only once the night has been saved as practice, and a reload wouldn't undo that.
 claim before session.advise(_) {
-  any session.save(next) returned true { next.is_practice }
+  (any session.save(next) returned some(_) { next.is_practice })
+    and session.would_count_after_reload returned false
 }
+
+// Otherwise it's held back, which brings back the very journal that its save replaced.
+claim before session.hold_back(journal) {
+  (any session.save(_) returned some(replaced) { replaced == journal })
+    and session.would_count_after_reload returned true
+}
+
+// Nothing else undoes a save.
+claim never uses session.hold_back except [session.take_hint]
 
 // No other code works out a hint, so take_hint's claim covers them all.
 claim never uses strategy.hint except [session.take_hint]
 
 // The stars are told truly whether the night that was saved is practice.
 claim before records.note(_, is_practice) {
-  any session.save(next) returned true { next.is_practice == is_practice }
+  any session.save(next) returned some(_) { next.is_practice == is_practice }
 }
 
 // A night counts as given up only once the player has been asked, and has agreed.
@@ -142,7 +158,10 @@ view Masthead(on.open: Sheet, on.pick_day: Day) {
 
 view Narration() {
   <p class="narration" role="status">
-    if session.advice is some(floor) {
+    if session.is_hint_held_back {
+      "No hint was given, because this device can't save."
+      if not session.is_practice { " Your night still counts." }
+    } else if session.advice is some(floor) {
       {words.advice(session.night, floor)}
     } else {
       if session.night.trips.last() is some(trip) {

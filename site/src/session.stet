@@ -44,6 +44,9 @@ pub live chosen: Floor = (@wanted else (@position.lowest + @position.reach() + 1
 pub var advice: Floor? = none
 tested claim @advice is none or @is_practice
 
+// Whether the player was refused a hint, until they make their next trip or are given one.
+pub var is_hint_held_back = false
+
 // The floor that the elevator is on its way to, or waiting at.
 var destination: Floor? = none
 pub live elevator: Floor = @destination else @position.porter
@@ -60,8 +63,8 @@ pub action ride() {
   if not @night.can_test(floor) { return }
   @destination = floor
   await sleep(ride_time)
-  if not save(@moves.with_trip(@night, floor)) { return }
-  (@wanted, @advice) = (none, none)
+  if save(@moves.with_trip(@night, floor)) is none { return }
+  (@wanted, @advice, @is_hint_held_back) = (none, none, false)
   outcome = @night.trips.last()?.outcome else panic("the trip was allowed")
   sound.beep(outcome)
   if outcome == :died { await sleep(mourning_time) }
@@ -77,7 +80,7 @@ pub action name_limit() {
   if not @position.is_solved() and (@is_riding or not await confirm_guess()) { return }
 
   // Another tab may have played on while the question was open.
-  if @moves != asked_about or not save(asked_about.with_name(floor)) { return }
+  if @moves != asked_about or save(asked_about.with_name(floor)) is none { return }
   if @position.is_solved() { sound.fanfare() }
   records.note(@night, asked_about.is_practice)
 }
@@ -117,10 +120,14 @@ fn confirm_hint() -> Bool {
 
 fn take_hint() {
   // If there's a best floor, the night is saved as practice. Even a refusal could give it away.
-  claim if (old @moves).with_hint(old @night) is some((_, hinted)) { save(hinted) called }
+  // Unless this tab is behind, the player then gets the hint, or gets their night back.
+  claim if (old @moves).with_hint(old @night) is some((_, hinted)) {
+    save(hinted) called and (save(hinted) returned none or advise called or hold_back called)
+  }
 
   (floor, hinted) = @moves.with_hint(@night) else return
-  if save(hinted) and not would_count_after_reload() { advise(floor) }
+  unhinted = save(hinted) else return
+  if would_count_after_reload() { hold_back(unhinted) } else { advise(floor) }
 }
 
 // If the browser has refused a save, it may still hold the trips from before the hint.
@@ -130,7 +137,15 @@ fn would_count_after_reload() -> Bool {
   not kept.is_practice(today.day) and not kept.moves().floors.is_empty()
 }
 
-fn advise(floor: Floor) { (@wanted, @advice) = (floor, floor) }
+fn advise(floor: Floor) {
+  (@wanted, @advice, @is_hint_held_back) = (floor, floor, false)
+}
+
+// The slot keeps a change that the browser has refused, and would save it with the next move.
+fn hold_back(unhinted: Journal) {
+  @saved.change(it => it = copy unhinted)
+  @is_hint_held_back = true
+}
 
 // Once the night is over, goes back to just before a trip, which is counted from 1.
 pub fn rewind_to(trip_number: Int) {
@@ -154,7 +169,7 @@ pub fn start(next: Hotel, opened_as: Day?) -> Bool {
     }
 
     // It's refused only over a shift that this tab hadn't heard of, and now shows.
-    if save(Moves(next), given_up: given_up, opened_as: opened_as) { break }
+    if save(Moves(next), given_up: given_up, opened_as: opened_as) is not none { break }
   }
 
   settle()
@@ -177,9 +192,9 @@ fn confirm_giving_up() -> Bool {
   )
 }
 
-// Practice ends only with a fresh night. Returns false if another tab has played on unheard, and
-// this one then shows that tab's night instead.
-fn save(next: Moves, given_up: Night? = none, opened_as: Day? = none) -> Bool {
+// Practice ends only with a fresh night. Returns the journal that it replaced, or none if another
+// tab has played on unheard, and this one then shows that tab's night instead.
+fn save(next: Moves, given_up: Night? = none, opened_as: Day? = none) -> Journal? {
   proved require next.is_practice or not @moves.is_practice or next == Moves(next.hotel)
 
   // A night that's under way goes on, unless it's the one that the player has given up.
@@ -190,11 +205,14 @@ fn save(next: Moves, given_up: Night? = none, opened_as: Day? = none) -> Bool {
   seen = copy @journal
   today.look()
   now = today.day
-  @saved.change(it => it.accept(seen, next, opened_as, now))
+  @saved.change(it => {
+    replaced = copy it
+    if it.accept(seen, next, opened_as, now) { some(replaced) } else { none }
+  })
 }
 
 // A ride or a choice that was meant for one position mustn't carry over to another.
 fn settle() {
   ride.stop()
-  (@destination, @wanted, @advice) = (none, none, none)
+  (@destination, @wanted, @advice, @is_hint_held_back) = (none, none, none, false)
 }

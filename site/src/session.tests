@@ -2,7 +2,7 @@ import random
 import test_tabs { BrowserTab, css, open_tab, wait }
 import ./catalog { Venue }
 import ./helpers {
-  figures, logged, night_text, no_hint, perfect_route, pick, place, ride_to, save_night,
+  figures, guess, logged, night_text, no_hint, perfect_route, pick, place, ride_to, save_night,
   tonights_route, win,
 }
 
@@ -303,7 +303,7 @@ test "a hint isn't answered if a reload would bring the night back as one that c
   tab.set_storage_full(true)
   tab.click("Hint")
   expect not tab.has_text(css(".narration"), "day porter") and tab.is_visible("Test floor 23")
-  expect tab.is_visible("Your changes couldn't be saved on this device.")
+  expect tab.is_visible(no_hint)
 
   tab.set_storage_full(false)
   tab.click("Hint")
@@ -330,6 +330,45 @@ test "a night earns its stars after two hints are held back" {
   tab.reload()
   tab.click("Hotels")
   expect tab.name_of(css(".venue[aria-label='The Grand'] .rating")) == "3 of 3 stars"
+}
+
+test "a hint that's held back in a practice night doesn't say that it counts" {
+  tab = open_tab("/")
+  ride_to(tab, [30, 29, 5])
+  tab.set_storage_full(true)
+  tab.click("Play again from trip 3")
+  tab.click("Hint")
+  expect tab.texts(css(".narration")) == ["No hint was given, because this device can't save."]
+  expect place(tab) == "The Grand · practice"
+}
+
+test "a hint that's held back keeps a result that this tab hadn't heard of" {
+  (elsewhere, tab) = (open_tab("/", browser: "phone"), open_tab("/"))
+  pick(elsewhere, "Tonight's hotel")
+  guess(elsewhere)
+  pick(elsewhere, "The Grand")
+  for it in [elsewhere, tab] { ride_to(it, [16]) }
+  tab.store(:local, "night", elsewhere.stored(:local, "night"), is_heard: false)
+  tab.set_storage_full(true)
+  tab.click("Hint")
+  expect tab.is_visible(no_hint)
+  tab.set_storage_full(false)
+  ride_to(tab, [22])
+  tab.reload()
+  expect logged(tab)[0] == "☆☆☆ guessed" and tab.texts(css(".piece")) == ["16", "22"]
+}
+
+test "after a hint is held back, two tabs still play one night" {
+  (first, second) = (open_tab("/"), open_tab("/"))
+  ride_to(first, [16])
+  first.set_storage_full(true)
+  first.click("Hint")
+  expect first.is_visible(no_hint) and place(second) == "The Grand"
+  first.set_storage_full(false)
+  ride_to(second, [22])
+  expect first.texts(css(".piece")) == ["16", "22"]
+  ride_to(first, [18])
+  expect second.texts(css(".piece")) == ["16", "22", "18"] and place(second) == "The Grand"
 }
 
 test "whenever storage fills up, no trip of a hinted night comes back in one that counts" {
