@@ -1,6 +1,7 @@
 import test_tabs { BrowserTab, css, open_tab, wait }
 import ./helpers {
-  clock_at, figures, guess, logged, no_hint, pick, place, ride_to, set_dials, tonights_route, win,
+  clock_at, figures, guess, logged, look_at, no_hint, pick, place, ride_to, set_dials,
+  tonights_route, win,
 }
 
 with test_tabs
@@ -195,4 +196,32 @@ test "a night that was begun before its hotel's date, and is seen on it, leaves 
   pick(tab, "Tonight's hotel")
   win(tab, [17, 26, 20, 22, 21], 20)
   expect place(tab) == "2027-03-02 · practice" and tab.count(css(".earned")) == 0
+}
+
+fn question(tab: BrowserTab) -> Text { tab.texts(css(".confirm p"))[0] }
+
+test "after midnight, a shift is called by its date" with Clock = clock_at("2027-03-01T23:55:00Z") {
+  set_time_limit(2m)
+  tab = open_tonight()
+  ride_to(tab, [15])
+  wait(10m)
+  tab.click("Hint")
+  expect question(tab)
+    == "The try for 2027-03-01 will be lost. Its result will be “took a hint”, and the night will go on as practice."
+  tab.click("Keep playing")
+
+  look_at(tab, [30, 3, 40, 2, 37])
+  expect tab.texts(css(".preview")) == [
+    "This is the hotel of your shift for 2027-03-01, so its best strategy is held back until that shift is over.",
+  ]
+
+  set_dials(tab, [38, 3, 24, 1, 18])
+  expect tab.texts(css(".preview"))[0].starts_with("This is tonight's hotel")
+  tab.click("Close")
+
+  tab.click("Play tonight's hotel")
+  expect question(tab) == "The try for 2027-03-01 will be lost, and its result will be “gave up”."
+  tab.click("Give it up")
+  expect logged(tab, days: 2)[..2] == ["not played", "☆☆☆ gave up"]
+  expect place(tab) == "2027-03-02 · shift" and figures(tab)[1] == "310 min"
 }
