@@ -1,8 +1,14 @@
+import json
 import test_tabs { BrowserTab, css, open_tab, wait }
+import ./daily { hotel_on }
 import ./helpers {
   clock_at, figures, guess, logged, look_at, no_hint, pick, place, ride_to, set_dials,
   tonights_route, win,
 }
+import ./hotel { Hotel }
+import ./journal { Journal }
+import ./night { Night }
+import ./plan { Plan }
 
 with test_tabs
 
@@ -224,4 +230,53 @@ test "after midnight, a shift is called by its date" with Clock = clock_at("2027
   tab.click("Give it up")
   expect logged(tab, days: 2)[..2] == ["not played", "☆☆☆ gave up"]
   expect place(tab) == "2027-03-02 · shift" and figures(tab)[1] == "310 min"
+}
+
+// The question that a button asks.
+fn declined(tab: BrowserTab, button: Str) -> Text {
+  tab.click(button)
+  asked = question(tab)
+  tab.click("Keep playing")
+  asked
+}
+
+// All that the page says of a shift when it could be lost, by each way of losing it.
+fn warnings(tab: BrowserTab, hotel: Hotel) -> List<Text> {
+  var said = ["Hint", "Start over"].map(button => declined(tab, button))
+  tab.click("Hotels")
+  tab.type("Cards", "1")
+  for button in ["The Annex", "2027-02-25", "Start this night"] { said.push(declined(tab, button)) }
+
+  set_dials(tab, [hotel.floors, hotel.cards, hotel.per_trip, hotel.per_floor, hotel.per_return])
+  tab.click("Show the best strategy")
+  said.push(tab.texts(css(".preview"))[0])
+  tab.visit("/?night=2027-02-25")
+  said + [question(tab)]
+}
+
+test "a shift is called tonight's just when its date is today, and otherwise by that date" {
+  set_time_limit(2m)
+
+  // Today is day 59. A shift's date can be later, if the player has traveled west.
+  (day, date) = each((0, "2027-01-01"), (58, "2027-02-28"), (59, "2027-03-01"), (60, "2027-03-02"))
+  hotel = hotel_on(day)
+  var journal = Journal(hotel)
+  first_trip = journal.moves().with_trip(Night(Frozen.of(Plan(hotel))), 10)
+  expect journal.accept(copy journal, first_trip, none, day)
+
+  tab = open_tab("/")
+  tab.store(:local, "night", json.encode(journal))
+  for warning in warnings(tab, hotel) {
+    expect warning.lower_ascii().contains("tonight") == (day == 59)
+    expect day == 59 or warning.contains(date)
+  }
+}
+
+test "today's shift keeps its words" {
+  tab = open_tonight()
+  ride_to(tab, [15])
+  expect declined(tab, "Hint")
+    == "Tonight's try will be lost. Its result will be “took a hint”, and the night will go on as practice."
+  expect declined(tab, "Start over")
+    == "Tonight's try will be lost, and the result for 2027-03-01 will be “gave up”."
 }
