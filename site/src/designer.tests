@@ -251,7 +251,10 @@ test "midnight takes the new date's tree away, and a shift keeps its own back un
   wait(5m)
   expect is_held_back(tab)
   set_dials(tab, tonights_design)
-  expect is_held_back(tab)
+  expect tab.texts(css(".preview")) == [
+    "This is the hotel of your shift for 2027-03-01, so its best strategy is held back until that shift is over.",
+  ]
+
   guess(other)
   expect first_floor(tab) == "15"
 }

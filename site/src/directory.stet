@@ -178,6 +178,11 @@ view BestStrategy(plan: Frozen<Plan>, edit traced: Floor) {
   <section class="preview" aria-label="The best strategy for this design">
     if @shown is some(shown) {
       <Tracer night={shown.night} best={shown.best} traced={edit @traced} is_played={false}/>
+    } else if session.other_days_shift is some(day) and daily.hotel_on(day) == plan.hotel {
+      <p role="status">
+        "This is the hotel of your shift for {daily.date_of(day)}, so its best strategy is held back "
+        "until that shift is over."
+      </p>
     } else {
       <p role="status">
         "This is tonight's hotel, so its best strategy is held back until your one try is over."

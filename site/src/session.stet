@@ -33,6 +33,13 @@ pub live day = @journal.day(today.day)
 pub live is_practice = @journal.is_practice(today.day)
 pub live is_over = @night.ending() is not none
 
+// The date of a shift that's under way, if that isn't today. It mustn't be called tonight's.
+pub live other_days_shift: Day? = if @journal.is_shift_under_way() and @journal.shift != today.day {
+  @journal.shift
+} else {
+  none
+}
+
 var wanted: Int? = none
 
 // Until the player picks a floor, it's halfway up those that can be tested without risk.
@@ -109,9 +116,15 @@ pub action ask_for_hint() {
 }
 
 fn confirm_hint() -> Bool {
+  at_stake: Text = if @other_days_shift is some(day) {
+    "The try for {daily.date_of(day)}"
+  } else {
+    "Tonight's try"
+  }
+
   await dialog.confirm(
     "Take a hint?",
-    detail: "Tonight's try will be lost. Its result will be “took a hint”, and the night will go on as practice.",
+    detail: "{at_stake} will be lost. Its result will be “took a hint”, and the night will go on as practice.",
     accept: "Take the hint",
     decline: "Keep playing",
     is_destructive: true,
@@ -177,7 +190,10 @@ pub fn start(next: Hotel, opened_as: Day?) -> Bool {
 }
 
 fn confirm_giving_up() -> Bool {
-  detail = if @journal.is_shift_under_way() and @day is some(day) {
+  today.look()
+  detail = if @other_days_shift is some(day) {
+    "The try for {daily.date_of(day)} will be lost, and its result will be “gave up”."
+  } else if @journal.is_shift_under_way() and @day is some(day) {
     "Tonight's try will be lost, and the result for {daily.date_of(day)} will be “gave up”."
   } else {
     "Your trips so far will be lost, and a fresh night will start."
