@@ -1,8 +1,11 @@
 import clock { FakeClock }
 import json
-import test_tabs { BrowserTab, css, wait }
+import random
+import test_tabs { BoundingBox, BrowserTab, css, wait }
 import time
 import ./hotel { Hotel }
+import ./night { Night }
+import ./plan { Plan }
 
 // One of the best routes in the first hotel. It finds that the limit is floor 20.
 pub const perfect_route: List<Int> = [16, 22, 18, 19, 20, 21]
@@ -91,3 +94,33 @@ pub fn logged(tab: BrowserTab, days: Int = 1) -> List<Text> {
 }
 
 pub const no_hint = "No hint was given, because this device can't save. Your night still counts."
+
+// A night of random trips in a random hotel, up to where nothing more can be tested.
+pub fn drawn_night(edit rng: random.Rng) -> Night {
+  // Small charges are the likeliest to upset a scale, so they're drawn as often as large ones.
+  most_charge = if rng.below(2) == 0 { 2 } else { 60 }
+  per_floor = rng.below(4)
+  least_per_trip = if per_floor == 0 { 1 } else { 0 }
+  hotel = Hotel {
+    floors: 4 + rng.below(37),
+    cards: 1 + rng.below(4),
+    per_floor,
+    per_trip: least_per_trip + rng.below(most_charge + 1 - least_per_trip),
+    per_return: rng.below(most_charge + 1),
+  }
+
+  var played = Night(Frozen.of(Plan(hotel)))
+  while played.can_test(played.position.highest) {
+    top = if rng.below(8) == 0 { played.position.highest } else { played.position.reach() }
+    expect played.try_card(top - rng.below(top - played.position.lowest))
+  }
+
+  played
+}
+
+pub fn is_inside(inner: BoundingBox, outer: BoundingBox) -> Bool {
+  inner.x >= outer.x - 0.5
+    and inner.y >= outer.y - 0.5
+    and inner.x + inner.width <= outer.x + outer.width + 0.5
+    and inner.y + inner.height <= outer.y + outer.height + 0.5
+}

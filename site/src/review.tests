@@ -1,7 +1,7 @@
 import random
 import test_tabs { BoundingBox, BrowserTab, css, open_tab }
 import ./catalog { Venue }
-import ./helpers { figures, perfect_route, ride_to, save_night }
+import ./helpers { drawn_night, figures, is_inside, perfect_route, ride_to, save_night }
 import ./hotel { Height, Hotel, Spares }
 import ./night { replay }
 import ./plan { Plan }
@@ -188,29 +188,6 @@ test "a night that's lost in an extreme hotel is reviewed too" {
   expect (tab.attribute(css(".your-line"), "d") else "").ends_with("H602")
 }
 
-// A night of random trips in a random hotel, up to where nothing more can be tested.
-fn drawn_night(edit rng: random.Rng) -> Night {
-  // Small charges are the likeliest to upset a scale, so they're drawn as often as large ones.
-  most_charge = if rng.below(2) == 0 { 2 } else { 60 }
-  per_floor = rng.below(4)
-  least_per_trip = if per_floor == 0 { 1 } else { 0 }
-  hotel = Hotel {
-    floors: 4 + rng.below(37),
-    cards: 1 + rng.below(4),
-    per_floor,
-    per_trip: least_per_trip + rng.below(most_charge + 1 - least_per_trip),
-    per_return: rng.below(most_charge + 1),
-  }
-
-  var played = Night(Frozen.of(Plan(hotel)))
-  while played.can_test(played.position.highest) {
-    top = if rng.below(8) == 0 { played.position.highest } else { played.position.reach() }
-    expect played.try_card(top - rng.below(top - played.position.lowest))
-  }
-
-  played
-}
-
 test "any finished night in any hotel is reviewed whole" {
   set_time_limit(3m)
   var rng = random.new(each(0..4))
@@ -311,13 +288,6 @@ test "no figure in the review is cut off, covered or run into another" {
       expect not boxes[..i].any(other => other.overlaps(spaced))
     }
   }
-}
-
-fn is_inside(inner: BoundingBox, outer: BoundingBox) -> Bool {
-  inner.x >= outer.x - 0.5
-    and inner.y >= outer.y - 0.5
-    and inner.x + inner.width <= outer.x + outer.width + 0.5
-    and inner.y + inner.height <= outer.y + outer.height + 0.5
 }
 
 // Whether the traced route's total is whole, without scrolling the route or the page sideways.

@@ -37,7 +37,7 @@ view Timeline(night: Night) {
   <div class="timeline" aria-hidden="true">
     for i, trip in night.trips key i {
       <span class="piece {trip.outcome.name}" style.width="{share(trip.minutes)}%">
-        "{trip.floor}"
+        <span class="digits">"{trip.floor}"</span>
       </span>
     }
     <span class="overtime" style.left="{share(night.plan.target())}%"></span>

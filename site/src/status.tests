@@ -1,6 +1,7 @@
-import test_tabs { css, open_tab }
+import random
+import test_tabs { BoundingBox, css, open_tab, wait }
 import ./catalog { Venue }
-import ./helpers { figures, perfect_route, save_night }
+import ./helpers { drawn_night, figures, is_inside, perfect_route, save_night }
 import ./hotel { Hotel }
 
 with test_tabs
@@ -18,4 +19,38 @@ test "the timeline cuts no number in a long night, and shows them all in a short
 
   save_night(tab, Venue.grand.hotel(), perfect_route)
   expect tab.texts(css(".piece")) == ["16", "22", "18", "19", "20", "21"]
+}
+
+test "in any night, a piece shows its whole number with space around it, or has no room for one" {
+  set_time_limit(3m)
+  width = each(800, 1280)
+
+  // These have the thinnest pieces, and last trips that run past dawn by more and more.
+  var nights: List<(Hotel, List<Int>)> = [(slowest, climb(12)), (slowest, climb(40))]
+  for last in [5, 15, 28] { nights.push((Venue.grand.hotel(), [30, 29, 1, 2, 3, last])) }
+
+  var rng = random.new(width)
+  for _ in 0..12 {
+    played = drawn_night(edit rng)
+    nights.push((played.plan.hotel, played.trips.map(trip => Int(trip.floor))))
+  }
+
+  tab = open_tab("/")
+  tab.resize(width, 800)
+  tab.set_reduced_motion(true)
+  for (hotel, route) in nights {
+    save_night(tab, hotel, route)
+    (bar, pieces) = (tab.bounding_box(css(".timeline")), tab.bounding_boxes(css(".piece")))
+    expect pieces.size == route.size
+    for i, floor in route {
+      digits = css(".piece .digits", text: "{floor}")
+      if tab.is_visible(digits) {
+        box = tab.bounding_box(digits)
+        spaced = BoundingBox { ..box, x: box.x - 2.0, width: box.width + 4.0 }
+        expect is_inside(spaced, pieces[i]) and is_inside(spaced, bar)
+      } else {
+        expect min(pieces[i].width, bar.x + bar.width - pieces[i].x) < 28.0
+      }
+    }
+  }
 }
