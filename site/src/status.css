@@ -40,6 +40,7 @@
   box-shadow: inset -2px 0 var(--night);
   color: var(--night);
   font: bold 0.75rem/1.3rem var(--font-sans);
+  font-variant-numeric: tabular-nums;
   text-align: center;
   transform-origin: left;
   animation: grow 0.5s ease-out;
@@ -47,6 +48,11 @@
 
 .piece.survived { background: var(--survived) }
 .piece.died { background: var(--died) }
+
+/* A number is drawn over the target's line, and only where it has 4px to spare on each side. */
+.room { position: relative; z-index: 1; display: block; container-type: inline-size }
+@container (width < calc(1ch + 8px)) { .digits { display: none } }
+@container (width < calc(2ch + 8px)) { .digits.two { display: none } }
 
 @keyframes grow { from { scale: 0 1 } }
 
@@ -72,7 +78,7 @@ dd { margin: 0; font-weight: 600 }
   .cards { gap: 0.3rem }
   .key-card { width: 1.5rem }
   .timeline { height: 0.7rem }
-  .piece { color: transparent }
+  .digits { display: none }
   dl { display: grid; grid-template-columns: 1fr; gap: 0; font-size: 0.8rem }
   dl div, dl div:first-child { justify-content: space-between; margin: 0 }
 }

@@ -36,8 +36,14 @@ view Timeline(night: Night) {
 
   <div class="timeline" aria-hidden="true">
     for i, trip in night.trips key i {
-      <span class="piece {trip.outcome.name}" style.width="{share(trip.minutes)}%">
-        <span class="digits">"{trip.floor}"</span>
+      // A piece may run past the bar's end, so its number goes in the part that's before dawn.
+      width = share(trip.minutes)
+      to_dawn = 100.0 - night.trips[..i].sum(earlier => share(earlier.minutes))
+      room = if width > to_dawn { 100.0 * max(0.0, to_dawn) / width } else { 100.0 }
+      <span class="piece {trip.outcome.name}" style.width="{width}%">
+        <span class="room" style.width="{room.round_to(1)}%">
+          <span class="digits" class.two={trip.floor >= 10}>"{trip.floor}"</span>
+        </span>
       </span>
     }
     <span class="overtime" style.left="{share(night.plan.target())}%"></span>
