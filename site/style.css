@@ -124,6 +124,14 @@ h1, h2, h3 { margin: 0; font-family: var(--font-heading); font-weight: normal }
   .toasts { --toasts-inset: 1rem 1rem auto auto }
 }
 
+/* The drawings' colors carry meaning and need the night behind them, so the page keeps its own. */
+@media (forced-colors: active) {
+  :root { forced-color-adjust: none }
+
+  /* Stet's look would give these the system's highlight. */
+  [aria-current], [aria-pressed="true"] { background: var(--secondary); color: var(--foreground) }
+}
+
 @media (prefers-reduced-motion: reduce) {
   *, ::before, ::after { animation: none !important; transition: none !important }
 }

@@ -82,3 +82,8 @@ dd { margin: 0; font-weight: 600 }
   dl { display: grid; grid-template-columns: 1fr; gap: 0; font-size: 0.8rem }
   dl div, dl div:first-child { justify-content: space-between; margin: 0 }
 }
+
+@media (forced-colors: active) {
+  .timeline { outline: 1px solid var(--muted-foreground) }
+  .key-card.dead .plastic { fill: #7b84b8 }
+}
