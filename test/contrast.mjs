@@ -206,5 +206,7 @@ try {
 } finally {
   server.close();
   if (chromium.kill()) await once(chromium, "exit");
-  fs.rmSync(profile, { recursive: true, force: true, maxRetries: 5 });
+
+  // Chromium's helpers may go on writing there for a moment.
+  await fs.promises.rm(profile, { recursive: true, force: true, maxRetries: 20 });
 }
