@@ -93,8 +93,8 @@ async function picture() {
   return (await send("Page.captureScreenshot")).data;
 }
 
-// This runs in the page. A text is compared with the commonest color in its box, and a mark with a
-// picture that was taken without it.
+// This runs in the page. Each text and mark is compared with the commonest color behind it. A mark's
+// pixels are those that differ in a picture that was taken without it.
 async function measure(whole, unmarked, marks) {
   const [shown, bare] = await Promise.all([whole, unmarked].map(async png => {
     const image = await createImageBitmap(new Blob([Uint8Array.from(atob(png), c => c.charCodeAt())]));
@@ -105,7 +105,8 @@ async function measure(whole, unmarked, marks) {
 
   const linear = byte => byte <= 10 ? byte / 3294.6 : ((byte / 255 + 0.055) / 1.055) ** 2.4;
   const contrast = (a, b) => (Math.max(a, b) + 0.05) / (Math.min(a, b) + 0.05);
-  const most = values => values.reduce((a, b) => Math.max(a, b));
+  const most = values => values.reduce((a, b) => Math.max(a, b), 1);
+  const commonest = values => [...Map.groupBy(values, it => it)].sort((a, b) => b[1].length - a[1].length)[0][0];
   function luminances(context, { x, y, width, height }) {
     const { data } = context.getImageData(...[x, y, width, height].map(n => n * devicePixelRatio));
     return Array.from({ length: data.length / 4 }, (_, i) =>
@@ -122,8 +123,7 @@ async function measure(whole, unmarked, marks) {
     const box = range.getClientRects()[0];
     if (!data.trim() || !box || !isOnScreen(box) || parentElement.closest(".sr-only")) continue;
     if (!parentElement.checkVisibility({ opacityProperty: true, visibilityProperty: true })) continue;
-    const pixels = luminances(shown, box);
-    const [[behind]] = [...Map.groupBy(pixels, it => it)].sort((a, b) => b[1].length - a[1].length);
+    const pixels = luminances(shown, box), behind = commonest(pixels);
     found.push([data.trim(), most(pixels.map(it => contrast(it, behind)))]);
   }
 
@@ -132,9 +132,12 @@ async function measure(whole, unmarked, marks) {
     const box = mark.getBoundingClientRect();
     if (!isOnScreen(box)) continue;
     if (!mark.matches("path")) box.width = 3;
-    const behind = luminances(bare, box);
-    const pixels = luminances(shown, box);
-    found.push([`.${mark.classList[0]}`, most(pixels.map((it, i) => contrast(it, behind[i])))]);
+    const without = luminances(bare, box), behind = commonest(without);
+    const pixels = luminances(shown, box).filter((it, i) => it !== without[i]);
+
+    // A line's edges blend with whatever it crosses, so most of a mark has to stand out.
+    const ratios = pixels.map(it => contrast(it, behind)).sort((a, b) => a - b);
+    found.push([`.${mark.classList[0]}`, ratios[ratios.length >> 1] ?? 1]);
   }
 
   return found;
