@@ -12,7 +12,7 @@ p, li { margin: 0 }
 .tracer { display: flex; flex-wrap: wrap; align-items: center; gap: 0.7rem }
 .tracer select { width: auto }
 
-/* The steps keep to one line, or the tree would jump under the pointer as it traces each limit. */
+/* The steps keep to one line, or the tree would jump under the pointer when a limit is picked. */
 .steps { flex: 1 1 20rem; flex-wrap: nowrap; gap: 0.3rem; height: 2.4rem; align-items: center; overflow: auto hidden; scrollbar-width: thin }
 .steps li { padding: 0.15rem 0.55rem; border-radius: 1rem; font-weight: 600; white-space: nowrap }
 .steps [class] { background: color-mix(in srgb, var(--tone) 16%, transparent); color: var(--tone) }
