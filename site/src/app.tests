@@ -1,6 +1,7 @@
 import test_tabs { BrowserTab, css, open_tab, wait }
 import ./helpers { figures, ride_to, save_night }
 import ./hotel { Hotel }
+import ./samples { climb }
 
 with test_tabs
 
@@ -91,7 +92,7 @@ test "the clock tells how long is left, all through the longest nights" {
   hotel = Hotel { floors: 40, cards: 1, per_floor, per_trip, per_return: 60 }
   tab = open_tab("/")
   for trips in 0..40 {
-    save_night(tab, hotel, List.filled_by(trips, index => index + 1))
+    save_night(tab, hotel, climb(trips))
     left = (40 - trips) * (per_trip + per_floor) + 40 * per_floor + 60 + 30
     expect minutes_to_dawn(tab) == left
   }

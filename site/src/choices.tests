@@ -1,4 +1,5 @@
 import ./position { opening }
+import ./samples { grand }
 
 // Each trip costs 10 and a minute a floor, and the desk takes 5.
 const inn = Hotel { floors: 4, cards: 2, per_floor: 1, per_trip: 10, per_return: 5 }
@@ -30,10 +31,9 @@ test "the card dies on a tie" {
 }
 
 test "thirty floors begin on the sixteenth" {
-  hotel = Hotel { floors: 30, cards: 3, per_floor: 1, per_trip: 20, per_return: 10 }
-  plan = Plan(hotel)
-  expect best_floor(plan, opening(hotel)) == 16
-  expect minutes_lost(plan, opening(hotel), 16) == 0
-  expect minutes_lost(plan, opening(hotel), 15) == 4
-  expect minutes_lost(plan, opening(hotel), 10) == 16
+  plan = Plan(grand)
+  expect best_floor(plan, opening(grand)) == 16
+  expect minutes_lost(plan, opening(grand), 16) == 0
+  expect minutes_lost(plan, opening(grand), 15) == 4
+  expect minutes_lost(plan, opening(grand), 10) == 16
 }

@@ -1,7 +1,8 @@
 import random
 import test_tabs { BrowserTab, css, open_blank_tab, open_tab }
 import ./catalog { Venue }
-import ./helpers { dials, figures, perfect_route, ride_to, save_night, set_dials }
+import ./helpers { dials, figures, ride_to, save_night, set_dials }
+import ./samples { climb, grand, perfect_route }
 
 with test_tabs
 
@@ -43,7 +44,7 @@ test "a hotel of your own charges what it was designed to" {
   tab.click("Start this night")
   expect tab.count(css(".story")) == 10 and tab.count(css(".key-card")) == 1
   expect tab.texts(css(".tariff strong")) == ["5 min", "2 min", "7 min"]
-  ride_to(tab, List.filled_by(10, index => index + 1))
+  ride_to(tab, climb(10))
   expect figures(tab) == ["97 min", "97 min", "127 min"]
 }
 
@@ -91,7 +92,7 @@ test "stars that two tabs earn are added to those that were saved before" {
   set_time_limit(2m)
   (first, second) = (open_tab("/"), open_tab("/"))
   first.store(:local, "records", `{"stars": {"spire": 2, "grand": 1}}`)
-  save_night(first, Venue.grand.hotel(), perfect_route)
+  save_night(first, grand, perfect_route)
   first.click("Name floor 20 as the limit")
   save_night(second, Venue.annex.hotel(), [7, 10, 8, 9])
   second.click("Name floor 8 as the limit")
@@ -199,8 +200,8 @@ test "whatever the player does, only starting a design changes the one that's re
   venues = [Venue.grand, Venue.annex]
 
   // One of the designs is also one of the game's own hotels.
-  designs = [Hotel { ..Venue.grand.hotel(), cards: 2 }, Venue.annex.hotel()]
-  var playing = Venue.grand.hotel(), is_under_way = false
+  designs = [Hotel { ..grand, cards: 2 }, Venue.annex.hotel()]
+  var playing = grand, is_under_way = false
   var remembered: Hotel? = none
   for _ in 0..25 {
     errand = Errand.all[rng.below(Errand.all.size)]

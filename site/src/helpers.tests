@@ -1,14 +1,9 @@
+// The steps and questions that page tests share.
 import clock { FakeClock }
 import json
-import random
 import test_tabs { BoundingBox, BrowserTab, css, wait }
 import time
 import ./hotel { Hotel }
-import ./night { Night }
-import ./plan { Plan }
-
-// One of the best routes in the first hotel. It finds that the limit is floor 20.
-pub const perfect_route: List<Int> = [16, 22, 18, 19, 20, 21]
 
 // Tests each floor in turn, and waits for the elevator.
 pub fn ride_to(tab: BrowserTab, floors: [Int]) {
@@ -60,9 +55,6 @@ pub fn save_night(tab: BrowserTab, hotel: Hotel, floors: [Int], named: Int? = no
   tab.store(:local, "night", night_text(hotel, floors, named: named))
 }
 
-// The best route in the hotel of 2027-03-01, the date on which a test begins. It finds floor 15.
-pub const tonights_route: List<Int> = [15, 21, 17, 16]
-
 pub fn pick(tab: BrowserTab, title: Str) {
   tab.click("Hotels")
   tab.click(title)
@@ -94,29 +86,6 @@ pub fn logged(tab: BrowserTab, days: Int = 1) -> List<Text> {
 }
 
 pub const no_hint = "No hint was given, because this device can't save. Your night still counts."
-
-// A night of random trips in a random hotel, up to where nothing more can be tested.
-pub fn drawn_night(edit rng: random.Rng) -> Night {
-  // Small charges are the likeliest to upset a scale, so they're drawn as often as large ones.
-  most_charge = if rng.below(2) == 0 { 2 } else { 60 }
-  per_floor = rng.below(4)
-  least_per_trip = if per_floor == 0 { 1 } else { 0 }
-  hotel = Hotel {
-    floors: 4 + rng.below(37),
-    cards: 1 + rng.below(4),
-    per_floor,
-    per_trip: least_per_trip + rng.below(most_charge + 1 - least_per_trip),
-    per_return: rng.below(most_charge + 1),
-  }
-
-  var played = Night(Frozen.of(Plan(hotel)))
-  while played.can_test(played.position.highest) {
-    top = if rng.below(8) == 0 { played.position.highest } else { played.position.reach() }
-    expect played.try_card(top - rng.below(top - played.position.lowest))
-  }
-
-  played
-}
 
 pub fn is_inside(inner: BoundingBox, outer: BoundingBox) -> Bool {
   inner.x >= outer.x - 0.5

@@ -1,8 +1,7 @@
 import ./hotel { Hotel }
 import ./night { replay }
 import ./plan { Plan }
-
-const grand = Hotel { floors: 30, cards: 3, per_floor: 1, per_trip: 20, per_return: 10 }
+import ./samples { grand }
 
 fn lessons_of(floors: [Floor]) -> List<Lesson> { lessons(replay(Frozen.of(Plan(grand)), floors)) }
 

@@ -1,13 +1,16 @@
 import ./catalog { Venue }
 import ./moves { rewound }
 import ./night { Night }
+import ./samples { grand, march_1, march_2 }
 import ./strategy
 
 test "a night that an earlier version saved reads as a journal with no shifts" {
   moves = Moves(Venue.annex.hotel()).with_name(3)
   journal = json.decode<Journal>(json.encode(moves))
   expect journal.moves() == moves and journal.logbook == Logbook()
-  expect journal.day(59) is none and journal.has_try(59) and not journal.is_practice(59)
+  expect journal.day(march_1) is none
+    and journal.has_try(march_1)
+    and not journal.is_practice(march_1)
 }
 
 type When = yesterday | today | tomorrow
@@ -106,21 +109,21 @@ test "the shifts and results are those that a diary of every night gives" (steps
 }
 
 test "a tab that's behind can't give up a shift that it hasn't seen, or play a second one" {
-  fresh = Journal(hotel_on(59))
+  fresh = Journal(hotel_on(march_1))
   first_trip = fresh.moves().with_trip(night_of(fresh.moves()), 15)
   var journal = copy fresh
-  expect journal.accept(fresh, first_trip, none, 59)
-  expect not journal.accept(fresh, fresh.moves(), 59, 59) and journal.is_shift_under_way()
+  expect journal.accept(fresh, first_trip, none, march_1)
+  expect not journal.accept(fresh, fresh.moves(), march_1, march_1) and journal.is_shift_under_way()
 
   // The saved moves are now the very ones that the other tab shows.
-  expect journal.accept(copy journal, fresh.moves(), 59, 59)
-  expect journal.accept(fresh, first_trip, none, 59)
-  expect journal.is_practice(59) and journal.logbook.score_on(59) == Score.lost(:gave_up)
+  expect journal.accept(copy journal, fresh.moves(), march_1, march_1)
+  expect journal.accept(fresh, first_trip, none, march_1)
+  expect journal.is_practice(march_1) and journal.logbook.score_on(march_1) == Score.lost(:gave_up)
 }
 
 test "a review of today's hotel costs the try even in a tab that's behind" {
-  var behind = Journal(hotel_on(60)), journal = Journal(Venue.grand.hotel())
-  expect behind.accept(copy behind, behind.moves().with_name(3), none, 59)
-  expect journal.accept(behind, Moves(hotel_on(60)), 60, 60)
-  expect journal.is_practice(60)
+  var behind = Journal(hotel_on(march_2)), journal = Journal(grand)
+  expect behind.accept(copy behind, behind.moves().with_name(3), none, march_1)
+  expect journal.accept(behind, Moves(hotel_on(march_2)), march_2, march_2)
+  expect journal.is_practice(march_2)
 }

@@ -1,10 +1,10 @@
-import ./catalog { Venue }
 import ./hotel { Floor }
 import ./night { replay }
 import ./plan { Plan }
+import ./samples { grand }
 
 fn score_after(floors: [Floor], named: Floor? = none, took_hint: Bool = false) -> Score? {
-  score_of(replay(Frozen.of(Plan(Venue.grand.hotel())), floors, named: named), took_hint)
+  score_of(replay(Frozen.of(Plan(grand)), floors, named: named), took_hint)
 }
 
 test "each way that a shift can end has its result" {

@@ -1,4 +1,4 @@
-const grand = Hotel { floors: 30, cards: 3, per_floor: 1, per_trip: 20, per_return: 10 }
+import ./samples { climb, grand }
 
 fn play(floors: [Floor], named: Floor? = none) -> Night {
   replay(Frozen.of(Plan(grand)), floors, named: named)
@@ -30,7 +30,7 @@ test "nothing can be tested or named once the cards are gone" {
 }
 
 test "climbing one floor at a time runs into the dawn" {
-  night = play(List.filled_by(30, index => Floor(index + 1)))
+  night = play(climb(30).map(floor => Floor(floor)))
   expect night.trips.size == 13 and night.spent == 273 and night.ending() == Ending.too_late
 }
 

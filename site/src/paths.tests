@@ -1,9 +1,9 @@
 import ./night { replay }
 import ./plan { Plan }
+import ./samples { grand }
 
 test "a stop is timed when the card is tried, and the way down comes after it" {
-  hotel = Hotel { floors: 30, cards: 3, per_floor: 1, per_trip: 20, per_return: 10 }
-  path = path_of(hotel, replay(Frozen.of(Plan(hotel)), [16, 22, 18, 21]).trips)
+  path = path_of(grand, replay(Frozen.of(Plan(grand)), [16, 22, 18, 21]).trips)
   expect path.stops.map(stop => stop.minute) == [36, 62, 132, 155]
   expect path.minutes == 155 + 31
 }

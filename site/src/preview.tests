@@ -1,6 +1,7 @@
 import ./daily { hotel_on }
 import ./hotel { Hotel }
 import ./night { replay }
+import ./samples { february_28, march_1, march_2 }
 
 fn look_at(hotel: Hotel, journal: Journal, today: Day?) -> Preview? {
   preview_of(Frozen.of(Plan(hotel)), journal, today)
@@ -24,20 +25,20 @@ test "in any hotel, the longest branch takes the target" (hotel: Hotel) {
   expect best_for(hotel).map(path => path.minutes).max() == Plan(hotel).target()
 }
 
-// Whether the hotels of the days 58, 59 and 60 can be looked at.
+// Whether each of three dates' hotels can be looked at.
 fn open_hotels(journal: Journal, today: Day) -> List<Bool> {
-  [58, 59, 60].map(day => look_at(hotel_on(Day(day)), journal, today) is not none)
+  [february_28, march_1, march_2].map(day => look_at(hotel_on(day), journal, today) is not none)
 }
 
 test "a date's tree is held back from its midnight until its shift has a result" {
-  var journal = Journal(hotel_on(59))
-  expect open_hotels(journal, 59) == [true, false, true]
+  var journal = Journal(hotel_on(march_1))
+  expect open_hotels(journal, march_1) == [true, false, true]
 
-  night = replay(Frozen.of(Plan(hotel_on(59))), [])
-  expect journal.accept(copy journal, journal.moves().with_trip(night, 15), none, 59)
-  expect open_hotels(journal, 59) == [true, false, true]
-  expect open_hotels(journal, 60) == [true, false, false]
+  night = replay(Frozen.of(Plan(hotel_on(march_1))), [])
+  expect journal.accept(copy journal, journal.moves().with_trip(night, 15), none, march_1)
+  expect open_hotels(journal, march_1) == [true, false, true]
+  expect open_hotels(journal, march_2) == [true, false, false]
 
-  expect journal.accept(copy journal, journal.moves().with_name(20), none, 60)
-  expect open_hotels(journal, 60) == [true, true, false]
+  expect journal.accept(copy journal, journal.moves().with_name(20), none, march_2)
+  expect open_hotels(journal, march_2) == [true, true, false]
 }

@@ -1,6 +1,7 @@
 import ./hotel { Floor }
 import ./night { replay }
 import ./plan { Plan }
+import ./samples { grand }
 
 // These are nights in the first hotel, with the stars that each is worth.
 const nights: List<(List<Floor>, Floor, Int)> = [
@@ -12,7 +13,7 @@ const nights: List<(List<Floor>, Floor, Int)> = [
 ]
 
 test "a hotel has the stars of its best night that wasn't practice" (played: List<(u8, Bool)>) {
-  plan = Frozen.of(Plan(Venue.grand.hotel()))
+  plan = Frozen.of(Plan(grand))
   var records = Records(), best = 0
   for (pick, is_practice) in played {
     (floors, named, worth) = nights[Int(pick) % nights.size]

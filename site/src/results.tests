@@ -1,8 +1,8 @@
 import json
 import test_tabs { BrowserTab, css, open_tab, wait }
-import ./helpers { clock_at, figures, guess, logged, pick, place, ride_to, tonights_route, win }
+import ./helpers { clock_at, figures, guess, logged, pick, place, ride_to, win }
 import ./logbook { Logbook, Reason, Score }
-import ./catalog
+import ./samples { grand, tonights_route }
 
 with test_tabs
 
@@ -63,8 +63,7 @@ test "the logbook begins with 2027" with Clock = clock_at("2027-01-02T12:00:00Z"
 fn save_scores(tab: BrowserTab, latest: Day, scores: [Score]) {
   var logbook = Logbook()
   for back, score in reverse scores { logbook.enter(latest - back, score) }
-  hotel = catalog.Venue.grand.hotel()
-  tab.store(:local, "night", json.fill(`{"hotel": ?, "logbook": ?}`, hotel, logbook))
+  tab.store(:local, "night", json.fill(`{"hotel": ?, "logbook": ?}`, grand, logbook))
 }
 
 fn expect_whole(tab: BrowserTab, selector: Str, width: Int) {

@@ -1,10 +1,11 @@
 import random
 import test_tabs { BoundingBox, BrowserTab, css, open_tab }
 import ./catalog { Venue }
-import ./helpers { drawn_night, figures, is_inside, perfect_route, ride_to, save_night }
-import ./hotel { Height, Hotel, Spares }
+import ./helpers { figures, is_inside, ride_to, save_night }
+import ./hotel { Hotel }
 import ./night { replay }
 import ./plan { Plan }
+import ./samples { climb, drawn_night, grand, perfect_route, quickest_hotel, slowest_hotel }
 
 with test_tabs
 
@@ -138,14 +139,6 @@ test "the tree stays still while routes of different lengths are traced" {
   expect tab.count(css(".steps li")) == 31 and tab.bounding_box(css(".tracer")).height == short
 }
 
-fn quickest_hotel(floors: Height, cards: Spares) -> Hotel {
-  Hotel { floors, cards, per_floor: 0, per_trip: 1, per_return: 0 }
-}
-
-fn slowest_hotel(floors: Height, cards: Spares) -> Hotel {
-  Hotel { floors, cards, per_floor: 3, per_trip: 60, per_return: 60 }
-}
-
 test "the most extreme hotels can be won, and their reviews are drawn whole" {
   set_time_limit(3m)
 
@@ -153,11 +146,11 @@ test "the most extreme hotels can be won, and their reviews are drawn whole" {
   nights: List<(Hotel, List<Int>, Text, Int)> = [
     (quickest_hotel(4, 1), [1, 2, 3, 4], "floor 3", 4),
     (quickest_hotel(4, 4), [3, 2, 1], "the lobby", 3),
-    (quickest_hotel(40, 1), List.filled_by(40, index => index + 1), "floor 39", 40),
+    (quickest_hotel(40, 1), climb(40), "floor 39", 40),
     (quickest_hotel(40, 4), [10, 25, 17, 13, 11, 12], "floor 11", 6),
     (slowest_hotel(4, 1), [1, 2, 3, 4], "floor 3", 324),
     (slowest_hotel(4, 4), [2, 3, 4], "floor 3", 264),
-    (slowest_hotel(40, 1), List.filled_by(40, index => index + 1), "floor 39", 2700),
+    (slowest_hotel(40, 1), climb(40), "floor 39", 2700),
     (slowest_hotel(40, 4), [22, 29, 24, 25, 26, 27, 28], "floor 27", 882),
   ]
 
@@ -255,7 +248,7 @@ test "whichever night came before, a review opens as it would after a reload" {
 test "a phone shows the whole of what a trip lost, and the tree's last time" {
   tab = open_tab("/")
   tab.resize(360, 740)
-  save_night(tab, Venue.grand.hotel(), [30, 29, 5])
+  save_night(tab, grand, [30, 29, 5])
   is_cut_off = tab.overflows_horizontally(css(".trip-log td"))
   is_covered =
     tab.bounding_box(css(".axis text", text: "240 min")).overlaps(tab.bounding_box("Zoom in"))
@@ -268,11 +261,11 @@ test "no figure in the review is cut off, covered or run into another" {
 
   // These have the widest figures in each column, and the most crowded axes.
   nights: List<(Hotel, List<Int>)> = [
-    (Venue.grand.hotel(), [30, 29, 5]),
+    (grand, [30, 29, 5]),
     (Venue.ministry.hotel(), [30, 29, 5]),
     (slowest_hotel(40, 2), [40, 39]),
     (slowest_hotel(31, 1), [1, 3]),
-    (slowest_hotel(40, 1), List.filled_by(20, index => index + 1) + [40]),
+    (slowest_hotel(40, 1), climb(20) + [40]),
     (quickest_hotel(4, 1), [4]),
   ]
 
@@ -299,7 +292,7 @@ fn shows_total(tab: BrowserTab, total: Str) -> Bool {
 test "a phone shows the total of a perfect night's route" {
   tab = open_tab("/")
   tab.resize(390, 800)
-  save_night(tab, Venue.grand.hotel(), perfect_route, named: 20)
+  save_night(tab, grand, perfect_route, named: 20)
   expect shows_total(tab, "226 min")
 }
 
@@ -339,7 +332,7 @@ test "the player's bubbles leave the tree's numbers whole at floors 5 and 29" {
   width = each(390, 1366)
   tab = open_tab("/")
   tab.resize(width, 800)
-  save_night(tab, Venue.grand.hotel(), [30, 29, 5])
+  save_night(tab, grand, [30, 29, 5])
   expect half_hidden(tab) == [] and tab.texts(css(".stop")) == ["30", "29", "5"]
   for floor in [5, 29] {
     number = tab.bounding_box(css(".fork[data-floor='{floor}'] text"))
@@ -360,8 +353,8 @@ test "in any night, no bubble of the player's hides part of a number or a label"
   // These crowd the drawing's left edge, its right edge, and the labels beyond that.
   var nights: List<(Hotel, List<Int>)> = [
     (slowest_hotel(40, 1), [2]),
-    (slowest_hotel(40, 1), List.filled_by(38, index => index + 1) + [40]),
-    (Venue.grand.hotel(), [30, 29, 1, 2, 3, 4]),
+    (slowest_hotel(40, 1), climb(38) + [40]),
+    (grand, [30, 29, 1, 2, 3, 4]),
   ]
 
   var rng = random.new(width)

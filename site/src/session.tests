@@ -2,9 +2,9 @@ import random
 import test_tabs { BrowserTab, css, open_tab, wait }
 import ./catalog { Venue }
 import ./helpers {
-  figures, guess, logged, night_text, no_hint, perfect_route, pick, place, ride_to, save_night,
-  tonights_route, win,
+  figures, guess, logged, night_text, no_hint, pick, place, ride_to, save_night, win,
 }
+import ./samples { grand, perfect_route, tonights_route }
 
 with test_tabs
 
@@ -60,7 +60,7 @@ test "going back to the first trip is a fresh night" {
 test "a night that's won after going back earns no stars" {
   set_time_limit(2m)
   tab = open_tab("/")
-  save_night(tab, Venue.grand.hotel(), perfect_route[..5])
+  save_night(tab, grand, perfect_route[..5])
   tab.click("Guess 21")
   tab.click("Guess anyway")
   tab.click("Trip 5")
@@ -74,7 +74,7 @@ test "a night that's won after going back earns no stars" {
 test "a hint in one tab makes the night practice in the other, even during its ride" {
   set_time_limit(2m)
   (first, second) = (open_tab("/"), open_tab("/"))
-  save_night(first, Venue.grand.hotel(), perfect_route[..5])
+  save_night(first, grand, perfect_route[..5])
   second.reload()
   first.click("Test floor 21")
   wait(300ms)
@@ -98,7 +98,7 @@ test "a hint isn't left on show when another tab starts a night that counts" {
 test "a tab that hasn't heard of a dead card or a hint doesn't undo them" {
   tab = open_tab("/")
   ride_to(tab, [16])
-  elsewhere = night_text(Venue.grand.hotel(), [16, 22], is_practice: true)
+  elsewhere = night_text(grand, [16, 22], is_practice: true)
   tab.store(:local, "night", elsewhere, is_heard: false)
   ride_to(tab, [20])
   expect tab.texts(css(".key-card.dead")) == ["1"] and tab.texts(css(".piece")) == ["16", "22"]
@@ -120,7 +120,7 @@ fn ready_for(move: Move) -> BrowserTab {
     :go_back => [30, 29, 5]
   }
 
-  save_night(tab, Venue.grand.hotel(), floors)
+  save_night(tab, grand, floors)
   tab
 }
 
@@ -155,7 +155,7 @@ test "starting over works even in a tab that's behind" {
   tab = open_tab("/")
   tab.store(:local, "night", night_text(Venue.annex.hotel(), [7, 10]), is_heard: false)
   tab.click("Start over")
-  expect tab.stored(:local, "night") == night_text(Venue.grand.hotel(), [])
+  expect tab.stored(:local, "night") == night_text(grand, [])
 }
 
 fn is_asking(tab: BrowserTab) -> Bool { tab.is_visible("Give up this night?") }
@@ -286,7 +286,7 @@ test "a hint for the floor that's already picked makes the night practice" {
 test "whichever floor is picked, a hint is answered and the night is saved as practice" {
   set_time_limit(3m)
   (trips, lowest, highest) = each((0, 0, 30), (1, 16, 30), (2, 16, 21), (5, 20, 21))
-  (grand, floors) = (Venue.grand.hotel(), perfect_route[..trips])
+  floors = perfect_route[..trips]
   tab = open_tab("/")
   for picked in lowest..=highest {
     save_night(tab, grand, floors)

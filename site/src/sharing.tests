@@ -1,5 +1,6 @@
-import test_tabs { BrowserTab, css, in_row, open_tab, wait }
-import ./helpers { figures, guess, logged, pick, place, ride_to, tonights_route, win }
+import test_tabs { css, in_row, open_tab, wait }
+import ./helpers { figures, guess, logged, pick, place, ride_to, win }
+import ./samples { tonights_route }
 
 with test_tabs
 

@@ -1,14 +1,14 @@
 import json
 import test_tabs { BrowserTab, css, open_tab, wait }
-import ./daily { hotel_on }
+import ./daily { Day, hotel_on }
 import ./helpers {
-  clock_at, figures, guess, logged, look_at, no_hint, pick, place, ride_to, set_dials,
-  tonights_route, win,
+  clock_at, figures, guess, logged, look_at, no_hint, pick, place, ride_to, set_dials, win,
 }
 import ./hotel { Hotel }
 import ./journal { Journal }
 import ./night { Night }
 import ./plan { Plan }
+import ./samples { february_28, march_1, march_2, tonights_route }
 
 with test_tabs
 
@@ -257,8 +257,13 @@ fn warnings(tab: BrowserTab, hotel: Hotel) -> List<Text> {
 test "a shift is called tonight's just when its date is today, and otherwise by that date" {
   set_time_limit(2m)
 
-  // Today is day 59. A shift's date can be later, if the player has traveled west.
-  (day, date) = each((0, "2027-01-01"), (58, "2027-02-28"), (59, "2027-03-01"), (60, "2027-03-02"))
+  // A shift's date can be later than today, if the player has traveled west.
+  (day, date) = each(
+    (Day(0), "2027-01-01"),
+    (february_28, "2027-02-28"),
+    (march_1, "2027-03-01"),
+    (march_2, "2027-03-02"),
+  )
   hotel = hotel_on(day)
   var journal = Journal(hotel)
   first_trip = journal.moves().with_trip(Night(Frozen.of(Plan(hotel))), 10)
@@ -267,8 +272,8 @@ test "a shift is called tonight's just when its date is today, and otherwise by 
   tab = open_tab("/")
   tab.store(:local, "night", json.encode(journal))
   for warning in warnings(tab, hotel) {
-    expect warning.lower_ascii().contains("tonight") == (day == 59)
-    expect day == 59 or warning.contains(date)
+    expect warning.lower_ascii().contains("tonight") == (day == march_1)
+    expect day == march_1 or warning.contains(date)
   }
 }
 

@@ -1,6 +1,6 @@
 import test_tabs { BrowserTab, css, open_tab }
-import ./catalog { Venue }
 import ./helpers { save_night, win }
+import ./samples { grand }
 
 with test_tabs
 
@@ -24,7 +24,7 @@ test "whatever a night earns, the solid stars on the page are just those" {
   )
 
   tab = open_tab("/")
-  save_night(tab, Venue.grand.hotel(), route)
+  save_night(tab, grand, route)
   tab.click("Name floor {limit} as the limit")
   expect stars_on_page(tab) == (stars, 3 - stars)
 

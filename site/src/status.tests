@@ -1,23 +1,19 @@
 import random
-import test_tabs { BoundingBox, css, open_tab, wait }
-import ./catalog { Venue }
-import ./helpers { drawn_night, figures, is_inside, perfect_route, save_night }
+import test_tabs { BoundingBox, css, open_tab }
+import ./helpers { figures, is_inside, save_night }
 import ./hotel { Hotel }
+import ./samples { climb, drawn_night, grand, perfect_route, slowest_hotel }
 
 with test_tabs
-
-const slowest = Hotel { floors: 40, cards: 1, per_floor: 3, per_trip: 60, per_return: 60 }
-
-fn climb(top: Int) -> List<Int> { List.filled_by(top, index => index + 1) }
 
 test "the timeline cuts no number in a long night, and shows them all in a short one" {
   tab = open_tab("/")
   tab.resize(1280, 800)
-  save_night(tab, slowest, climb(12))
+  save_night(tab, slowest_hotel(40, 1), climb(12))
   expect figures(tab)[0] == "756 min" and tab.count(css(".piece")) == 12
   expect not tab.overflows_horizontally(css(".piece"))
 
-  save_night(tab, Venue.grand.hotel(), perfect_route)
+  save_night(tab, grand, perfect_route)
   expect tab.texts(css(".piece")) == ["16", "22", "18", "19", "20", "21"]
 }
 
@@ -26,8 +22,10 @@ test "in any night, a piece shows its whole number with space around it, or has 
   width = each(800, 1280)
 
   // These have the thinnest pieces, and last trips that run past dawn by more and more.
-  var nights: List<(Hotel, List<Int>)> = [(slowest, climb(12)), (slowest, climb(40))]
-  for last in [5, 15, 28] { nights.push((Venue.grand.hotel(), [30, 29, 1, 2, 3, last])) }
+  var nights: List<(Hotel, List<Int>)> = [
+    (slowest_hotel(40, 1), climb(12)), (slowest_hotel(40, 1), climb(40)),
+  ]
+  for last in [5, 15, 28] { nights.push((grand, [30, 29, 1, 2, 3, last])) }
 
   var rng = random.new(width)
   for _ in 0..12 {

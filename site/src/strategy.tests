@@ -1,8 +1,7 @@
 import ./hotel { Hotel }
 import ./night { replay }
 import ./plan { Plan }
-
-const grand = Hotel { floors: 30, cards: 3, per_floor: 1, per_trip: 20, per_return: 10 }
+import ./samples { grand }
 
 fn floors_for(night: Night, limit: Floor) -> List<Floor> {
   route(night, limit).map(trip => trip.floor)

@@ -1,7 +1,6 @@
 import test_tabs { BrowserTab, css, open_blank_tab, open_tab, wait }
-import ./helpers {
-  clock_at, figures, logged, perfect_route, pick, place, ride_to, tonights_route, win,
-}
+import ./helpers { clock_at, figures, logged, pick, place, ride_to, win }
+import ./samples { perfect_route, tonights_route }
 
 with test_tabs
 

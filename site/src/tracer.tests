@@ -1,7 +1,8 @@
 import random
 import test_tabs { BrowserTab, css, open_blank_tab, open_tab, wait }
-import ./helpers { look_at, perfect_route, save_night, win }
+import ./helpers { look_at, save_night, win }
 import ./hotel { Hotel }
+import ./samples { perfect_route }
 
 with test_tabs
 

@@ -1,5 +1,6 @@
 import test_tabs { BrowserTab, css, open_tab }
-import ./helpers { perfect_route, ride_to }
+import ./helpers { ride_to }
+import ./samples { perfect_route }
 
 with test_tabs
 
