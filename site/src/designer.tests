@@ -1,13 +1,13 @@
 import random
 import test_tabs { BrowserTab, css, open_tab, wait }
-import ./helpers { clock_at, dials, figures, guess, logged, look_at, pick, ride_to, set_dials, win }
+import ./helpers {
+  clock_at, dials, figures, guess, has_dials_at, logged, look_at, pick, ride_to, set_dials,
+  start_design, win,
+}
+import ./hotel { Hotel }
+import ./samples { grand, slowest_hotel, small_hotel, tied_hotel, tomorrows_hotel, tonights_hotel }
 
 with test_tabs
-
-const small_design: List<Int> = [10, 2, 10, 1, 5]
-
-// Floors 2, 3 and 4 are equally good first tests here.
-const tied_design: List<Int> = [8, 2, 10, 0, 0]
 
 fn trace_limit(tab: BrowserTab, limit: Int) {
   tab.type(css(".preview select"), "If the limit is {limit}")
@@ -28,7 +28,7 @@ fn has_tree(tab: BrowserTab) -> Bool { tab.count(css(".preview .tree")) == 1 }
 
 test "a design's tree has its target, its dawn and each limit's minutes, and nothing of a night" {
   tab = open_tab("/")
-  look_at(tab, small_design)
+  look_at(tab, small_hotel)
   expect target_and_dawn(tab) == ["target 76", "dawn 106"] and first_floor(tab) == "4"
   expect tab.texts(css(".leaf .total"))
     == [40, 52, 64, 56, 64, 76, 65, 51, 63, 75, 60].map(minutes => "{minutes} min")
@@ -45,14 +45,14 @@ test "a design's tree has its target, its dawn and each limit's minutes, and not
 
 test "the tree follows the sliders, and keeps its traced limit while there's such a floor" {
   tab = open_tab("/")
-  look_at(tab, small_design)
+  look_at(tab, small_hotel)
   trace_limit(tab, 5)
   tab.type("Cards", "3")
   expect target_and_dawn(tab)[0] == "target 75" and first_floor(tab) == "5"
   expect traced(tab) == ["limit 5", "5 ✓", "7 ✕", "6 ✕", "66 min"]
 
   trace_limit(tab, 10)
-  set_dials(tab, tied_design)
+  set_dials(tab, tied_hotel)
   top: List<Text> = ["limit 8", "2 ✓", "5 ✓", "7 ✓", "8 ✓", "40 min"]
   expect traced(tab) == top and tab.value("Limit to trace") == "8"
 
@@ -74,13 +74,13 @@ test "looking leaves the night as it was, and the design isn't remembered" {
   tab = open_tab("/")
   ride_to(tab, [16])
   saved = tab.stored(:local, "night")
-  look_at(tab, small_design)
+  look_at(tab, small_hotel)
   expect has_tree(tab)
   tab.click("Close")
   expect figures(tab)[0] == "36 min" and tab.stored(:local, "night") == saved
 
   tab.click("Hotels")
-  expect not has_tree(tab) and dials.map(dial => tab.value(dial)) == ["30", "3", "20", "1", "10"]
+  expect not has_tree(tab) and has_dials_at(tab, grand)
 
   // The six hotels are lessons, so even this night's own tree costs no stars.
   tab.click("Show the best strategy")
@@ -93,7 +93,7 @@ test "looking leaves the night as it was, and the design isn't remembered" {
 test "a design whose tree is shown starts as any other does" {
   set_time_limit(2m)
   tab = open_tab("/")
-  look_at(tab, small_design)
+  look_at(tab, small_hotel)
   tab.click("Start this night")
   expect figures(tab) == ["0 min", "76 min", "106 min"] and tab.count(css("dialog, .tree")) == 0
   win(tab, [4, 7, 5, 6], 5)
@@ -103,9 +103,7 @@ test "a design whose tree is shown starts as any other does" {
 test "the review's tree follows the player on a tie, and the designer's doesn't" {
   set_time_limit(2m)
   tab = open_tab("/")
-  tab.click("Hotels")
-  set_dials(tab, tied_design)
-  tab.click("Start this night")
+  start_design(tab, tied_hotel)
   win(tab, [4, 1, 2, 3], 2)
   expect first_floor(tab, within: ".review") == "4" and tab.is_visible("Your route")
   review = tab.screen()
@@ -120,7 +118,7 @@ test "the review's tree follows the player on a tie, and the designer's doesn't"
 
 test "a row that comes under a resting pointer isn't traced, but one that's touched is" {
   tab = open_tab("/")
-  look_at(tab, small_design)
+  look_at(tab, small_hotel)
   tab.click(css(".leaf[data-limit='7']"))
   for _ in 0..3 {
     tab.press_in("Floors", "right")
@@ -137,7 +135,7 @@ test "the tallest, slowest design fits a phone" {
   width = each(320, 390)
   tab = open_tab("/")
   tab.resize(width, 800)
-  look_at(tab, [40, 1, 60, 3, 60])
+  look_at(tab, slowest_hotel(40, 1))
   totals = tab.texts(css(".leaf .total"))
   expect target_and_dawn(tab)[0] == "target 2700"
   expect [0, 39, 40].map(limit => totals[limit]) == ["126 min", "2700 min", "2520 min"]
@@ -160,7 +158,7 @@ test "the tree comes into view with the sliders, which stay put however it chang
   (width, height) = each((390, 800), (1366, 700), (1366, 1400))
   tab = open_tab("/")
   tab.resize(width, height)
-  look_at(tab, [40, 3, 20, 0, 10])
+  look_at(tab, Hotel { ..grand, floors: 40, per_floor: 0 })
   slider = tab.bounding_box("Floors")
   expect slider.y >= 0.0 and tab.bounding_box(css(".tree")).y + 50.0 < F64(height)
   for (dial, amount) in [("Floors", "4"), ("Minutes a trip", "0"), ("Minutes a trip", "1")] {
@@ -196,7 +194,7 @@ test "wherever the sliders go, the longest branch is the designer's target, and 
   tab = open_tab("/")
   ride_to(tab, [16])
   saved = tab.stored(:local, "night")
-  look_at(tab, small_design)
+  look_at(tab, small_hotel)
   for _ in 0..25 {
     dial = rng.below(dials.size)
     (least, most) = [(4, 40), (1, 4), (1, 60), (0, 3), (0, 60)][dial]
@@ -212,10 +210,6 @@ test "wherever the sliders go, the longest branch is the designer's target, and 
   expect tab.stored(:local, "night") == saved and tab.stored(:local, "design") is none
 }
 
-// These are the hotels of 2027-03-01, on which a test begins, and of the day after.
-const tonights_design: List<Int> = [30, 3, 40, 2, 37]
-const tomorrows_design: List<Int> = [38, 3, 24, 1, 18]
-
 fn is_held_back(tab: BrowserTab) -> Bool {
   tab.texts(css(".preview"))
     == ["This is tonight's hotel, so its best strategy is held back until your one try is over."]
@@ -224,19 +218,19 @@ fn is_held_back(tab: BrowserTab) -> Bool {
 test "tonight's tree is held back until the shift is over, and asking for it costs nothing" {
   set_time_limit(2m)
   tab = open_tab("/")
-  look_at(tab, [30, 3, 40, 2, 36])
+  look_at(tab, Hotel { ..tonights_hotel, per_return: 36 })
   expect has_tree(tab)
   tab.type("Minutes at the desk", "37")
   expect is_held_back(tab) and tab.is_visible("The target would be 487 minutes.")
   tab.click("Start this night")
   ride_to(tab, [15])
-  look_at(tab, tonights_design)
+  look_at(tab, tonights_hotel)
   expect is_held_back(tab)
   tab.click("Close")
 
   win(tab, [21, 17, 16], 15)
   expect logged(tab)[0] == "★★★ 487 min"
-  look_at(tab, tonights_design)
+  look_at(tab, tonights_hotel)
   expect first_floor(tab) == "15"
 }
 
@@ -246,11 +240,11 @@ test "midnight takes the new date's tree away, and a shift keeps its own back un
   (tab, other) = (open_tab("/"), open_tab("/"))
   pick(other, "Tonight's hotel")
   ride_to(other, [15])
-  look_at(tab, tomorrows_design)
+  look_at(tab, tomorrows_hotel)
   expect has_tree(tab)
   wait(5m)
   expect is_held_back(tab)
-  set_dials(tab, tonights_design)
+  set_dials(tab, tonights_hotel)
   expect tab.texts(css(".preview")) == [
     "This is the hotel of your shift for 2027-03-01, so its best strategy is held back until that shift is over.",
   ]

@@ -1,7 +1,7 @@
 import random
 import test_tabs { BrowserTab, css, open_blank_tab, open_tab }
 import ./catalog { Venue }
-import ./helpers { dials, figures, ride_to, save_night, set_dials }
+import ./helpers { figures, has_dials_at, ride_to, save_night, set_dials, start_design }
 import ./samples { climb, grand, perfect_route }
 
 with test_tabs
@@ -114,16 +114,18 @@ test "a night that earns nothing leaves the saved stars alone, even if they can'
 
 test "a design with free trips is refused, but either charge alone may be 0" {
   (per_trip, per_floor, target) = each((1, 0, 22), (0, 1, 34))
+  hotel = Hotel { floors: 12, cards: 2, per_floor, per_trip, per_return: 10 }
   tab = open_tab("/")
   tab.click("Hotels")
-  set_dials(tab, [12, 2, 0, 0, 10])
+  set_dials(tab, hotel)
+  for dial in ["Minutes a trip", "Minutes a floor"] { tab.type(dial, "0") }
   expect tab.texts(css(".designer footer p"))
     == ["Every trip has to cost time. Charge at least a minute a trip, or a minute a floor."]
   expect tab.is_disabled("Start this night")
   tab.press_in("Minutes at the desk", "enter")
   expect tab.count(css(".directory")) == 1 and tab.stored(:local, "night") is none
 
-  set_dials(tab, [12, 2, per_trip, per_floor, 10])
+  set_dials(tab, hotel)
   expect tab.texts(css(".designer footer p")) == ["The target would be {target} minutes."]
   tab.press_in("Minutes at the desk", "enter")
   expect figures(tab) == ["0 min", "{target} min", "{target + 30} min"]
@@ -158,15 +160,10 @@ test "any other night that an earlier version saved still opens" {
   expect tab.texts(css(".venue-name")) == ["Your own hotel · practice"]
 }
 
-fn design_shown(tab: BrowserTab) -> List<Int> {
-  dials.map(dial => tab.value(dial).to_int() else panic("a slider holds a number"))
-}
-
 test "the designer opens on the last design that was started" {
+  design = Hotel { floors: 10, cards: 1, per_floor: 2, per_trip: 5, per_return: 7 }
   tab = open_tab("/")
-  tab.click("Hotels")
-  set_dials(tab, [10, 1, 5, 2, 7])
-  tab.click("Start this night")
+  start_design(tab, design)
   tab.click("Hotels")
   tab.click("The Annex")
   tab.click("Hotels")
@@ -174,11 +171,7 @@ test "the designer opens on the last design that was started" {
   tab.click("Close")
   tab.reload()
   tab.click("Hotels")
-  expect design_shown(tab) == [10, 1, 5, 2, 7] and tab.is_visible("The target would be 97 minutes.")
-}
-
-fn amounts_of(hotel: Hotel) -> List<Int> {
-  [hotel.floors, hotel.cards, hotel.per_trip, hotel.per_floor, hotel.per_return]
+  expect has_dials_at(tab, design) and tab.is_visible("The target would be 97 minutes.")
 }
 
 type Errand = design | half_design | pick_hotel | start_over | ride | reload
@@ -210,7 +203,7 @@ test "whatever the player does, only starting a design changes the one that's re
       :design | :pick_hotel => {
         next = if errand == :design { designs[choice] } else { venues[choice].hotel() }
         tab.click("Hotels")
-        if errand == :design { set_dials(tab, amounts_of(next)) }
+        if errand == :design { set_dials(tab, next) }
         tab.click(if errand == :design { "Start this night" } else { venues[choice].title })
         if not (is_under_way and next == playing) {
           if is_started(tab, is_under_way, agrees) {
@@ -239,7 +232,7 @@ test "whatever the player does, only starting a design changes the one that's re
 
     expect tab.count(css(".piece")) == if is_under_way { 1 } else { 0 }
     tab.click("Hotels")
-    expect design_shown(tab) == amounts_of(remembered else playing)
+    expect has_dials_at(tab, remembered else playing)
     tab.click("Close")
   }
 }

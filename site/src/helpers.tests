@@ -22,16 +22,37 @@ pub const dials: List<Text> = [
   "Minutes at the desk",
 ]
 
-// Sets the designer's sliders, in that order.
-pub fn set_dials(tab: BrowserTab, amounts: [Int]) {
-  for i, amount in amounts { tab.type(dials[i], "{amount}") }
+// What those sliders show for a hotel, in that order.
+fn dial_values(hotel: Hotel) -> List<Text> {
+  amounts: List<Int> = [
+    hotel.floors,
+    hotel.cards,
+    hotel.per_trip,
+    hotel.per_floor,
+    hotel.per_return,
+  ]
+  amounts.map(amount => "{amount}")
+}
+
+pub fn set_dials(tab: BrowserTab, hotel: Hotel) {
+  for i, value in dial_values(hotel) { tab.type(dials[i], value) }
+}
+
+pub fn has_dials_at(tab: BrowserTab, hotel: Hotel) -> Bool {
+  dials.map(dial => tab.value(dial)) == dial_values(hotel)
 }
 
 // Shows a design's best strategy.
-pub fn look_at(tab: BrowserTab, amounts: [Int]) {
+pub fn look_at(tab: BrowserTab, hotel: Hotel) {
   tab.click("Hotels")
-  set_dials(tab, amounts)
+  set_dials(tab, hotel)
   tab.click("Show the best strategy")
+}
+
+pub fn start_design(tab: BrowserTab, hotel: Hotel) {
+  tab.click("Hotels")
+  set_dials(tab, hotel)
+  tab.click("Start this night")
 }
 
 // The minutes spent, the target and dawn.

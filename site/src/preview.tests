@@ -1,23 +1,23 @@
 import ./daily { hotel_on }
 import ./hotel { Hotel }
 import ./night { replay }
-import ./samples { february_28, march_1, march_2 }
+import ./samples { february_28, march_1, march_2, small_hotel, tied_hotel }
 
-fn look_at(hotel: Hotel, journal: Journal, today: Day?) -> Preview? {
+fn preview_for(hotel: Hotel, journal: Journal, today: Day?) -> Preview? {
   preview_of(Frozen.of(Plan(hotel)), journal, today)
 }
 
 fn best_for(hotel: Hotel) -> List<Path> {
-  look_at(hotel, Journal(hotel), none)?.best else panic("no shift is at stake")
+  preview_for(hotel, Journal(hotel), none)?.best else panic("no shift is at stake")
 }
 
 test "each limit takes the minutes that the ticket gives" {
-  best = best_for(Hotel { floors: 10, cards: 2, per_trip: 10, per_floor: 1, per_return: 5 })
+  best = best_for(small_hotel)
   expect best.map(path => path.minutes) == [40, 52, 64, 56, 64, 76, 65, 51, 63, 75, 60]
 }
 
 test "of equally good floors it takes the lowest, at every fork" {
-  best = best_for(Hotel { floors: 8, cards: 2, per_trip: 10, per_floor: 0, per_return: 0 })
+  best = best_for(tied_hotel)
   expect best[8].stops.map(stop => stop.floor) == [2, 5, 7, 8]
 }
 
@@ -27,7 +27,7 @@ test "in any hotel, the longest branch takes the target" (hotel: Hotel) {
 
 // Whether each of three dates' hotels can be looked at.
 fn open_hotels(journal: Journal, today: Day) -> List<Bool> {
-  [february_28, march_1, march_2].map(day => look_at(hotel_on(day), journal, today) is not none)
+  [february_28, march_1, march_2].map(day => preview_for(hotel_on(day), journal, today) is not none)
 }
 
 test "a date's tree is held back from its midnight until its shift has a result" {

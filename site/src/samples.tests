@@ -16,8 +16,30 @@ pub const march_1: Day = 59
 pub const february_28: Day = march_1 - 1
 pub const march_2: Day = march_1 + 1
 
+// The hotels of 2027-03-01 and of the day after.
+pub const tonights_hotel = Hotel {
+  floors: 30,
+  cards: 3,
+  per_floor: 2,
+  per_trip: 40,
+  per_return: 37,
+}
+
+pub const tomorrows_hotel = Hotel {
+  floors: 38,
+  cards: 3,
+  per_floor: 1,
+  per_trip: 24,
+  per_return: 18,
+}
+
 // The best route in the hotel of 2027-03-01. It finds floor 15.
 pub const tonights_route: List<Int> = [15, 21, 17, 16]
+
+pub const small_hotel = Hotel { floors: 10, cards: 2, per_floor: 1, per_trip: 10, per_return: 5 }
+
+// Floors 2, 3 and 4 are equally good first tests here.
+pub const tied_hotel = Hotel { floors: 8, cards: 2, per_floor: 0, per_trip: 10, per_return: 0 }
 
 pub fn quickest_hotel(floors: Height, cards: Spares) -> Hotel {
   Hotel { floors, cards, per_floor: 0, per_trip: 1, per_return: 0 }

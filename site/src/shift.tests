@@ -2,13 +2,14 @@ import json
 import test_tabs { BrowserTab, css, open_tab, wait }
 import ./daily { Day, hotel_on }
 import ./helpers {
-  clock_at, figures, guess, logged, look_at, no_hint, pick, place, ride_to, set_dials, win,
+  clock_at, figures, guess, logged, look_at, no_hint, pick, place, ride_to, set_dials, start_design,
+  win,
 }
 import ./hotel { Hotel }
 import ./journal { Journal }
 import ./night { Night }
 import ./plan { Plan }
-import ./samples { february_28, march_1, march_2, tonights_route }
+import ./samples { february_28, march_1, march_2, tomorrows_hotel, tonights_hotel, tonights_route }
 
 with test_tabs
 
@@ -145,12 +146,6 @@ test "two tabs that begin at once play one shift" {
   }
 }
 
-fn start_design(tab: BrowserTab, amounts: [Int]) {
-  tab.click("Hotels")
-  set_dials(tab, amounts)
-  tab.click("Start this night")
-}
-
 test "a design equal to today's hotel is that hotel" {
   set_time_limit(2m)
   (has_guessed, kind, score) =
@@ -162,7 +157,7 @@ test "a design equal to today's hotel is that hotel" {
     expect tab.is_visible("The best strategy")
   }
 
-  start_design(tab, [30, 3, 40, 2, 37])
+  start_design(tab, tonights_hotel)
   expect place(tab) == "2027-03-01 · {kind}"
   win(tab, tonights_route, 15)
   expect logged(tab)[0] == score
@@ -171,7 +166,7 @@ test "a design equal to today's hotel is that hotel" {
 test "a design that's only looked at before its date can be that date's shift"
     with Clock = clock_at("2027-03-01T23:55:00Z") {
   tab = open_tab("/")
-  start_design(tab, [38, 3, 24, 1, 18])
+  start_design(tab, tomorrows_hotel)
   expect place(tab) == "Your own hotel"
   wait(10m)
   ride_to(tab, [17])
@@ -185,7 +180,7 @@ test "a night that was begun before its hotel's date, and is seen on it, leaves 
   set_time_limit(2m)
   peek = each(Peek.all)
   tab = open_tab("/")
-  start_design(tab, [38, 3, 24, 1, 18])
+  start_design(tab, tomorrows_hotel)
   match peek {
     :answer => ride_to(tab, [17])
     :hint => tab.click("Hint")
@@ -216,12 +211,12 @@ test "after midnight, a shift is called by its date" with Clock = clock_at("2027
     == "The try for 2027-03-01 will be lost. Its result will be “took a hint”, and the night will go on as practice."
   tab.click("Keep playing")
 
-  look_at(tab, [30, 3, 40, 2, 37])
+  look_at(tab, tonights_hotel)
   expect tab.texts(css(".preview")) == [
     "This is the hotel of your shift for 2027-03-01, so its best strategy is held back until that shift is over.",
   ]
 
-  set_dials(tab, [38, 3, 24, 1, 18])
+  set_dials(tab, tomorrows_hotel)
   expect tab.texts(css(".preview"))[0].starts_with("This is tonight's hotel")
   tab.click("Close")
 
@@ -247,7 +242,7 @@ fn warnings(tab: BrowserTab, hotel: Hotel) -> List<Text> {
   tab.type("Cards", "1")
   for button in ["The Annex", "2027-02-25", "Start this night"] { said.push(declined(tab, button)) }
 
-  set_dials(tab, [hotel.floors, hotel.cards, hotel.per_trip, hotel.per_floor, hotel.per_return])
+  set_dials(tab, hotel)
   tab.click("Show the best strategy")
   said.push(tab.texts(css(".preview"))[0])
   tab.visit("/?night=2027-02-25")

@@ -2,7 +2,7 @@ import random
 import test_tabs { BrowserTab, css, open_blank_tab, open_tab, wait }
 import ./helpers { look_at, save_night, win }
 import ./hotel { Hotel }
-import ./samples { perfect_route }
+import ./samples { grand, perfect_route, small_hotel }
 
 with test_tabs
 
@@ -17,7 +17,7 @@ test "a limit that's picked stays traced as the mouse crosses the tree" {
   set_time_limit(2m)
   tab = open_tab("/")
   tab.resize(1280, 800)
-  look_at(tab, [10, 2, 10, 1, 5])
+  look_at(tab, small_hotel)
   tab.type("Limit to trace", "If the limit is 5")
   for limit in 7..=10 { tab.hover(row(limit)) }
   tab.hover("Cards")
@@ -49,7 +49,7 @@ test "a swipe over either tree scrolls it, and only a tap picks a limit" {
   tab.add_touch_screen()
   tab.resize(390, 760)
   tab.visit("/")
-  look_at(tab, [40, 3, 20, 1, 10])
+  look_at(tab, Hotel { ..grand, floors: 40 })
   tab.type("Limit to trace", "If the limit is 2")
   for rows_down in [12, 20, 28] { swipe_up(tab, rows_down) }
   expect traced(tab) == ["limit 2", "22 ✕", "7 ✕", "1 ✓", "2 ✓", "3 ✕", "194 min"]
@@ -146,12 +146,7 @@ test "in either tree, zoomed or not, only the list, a click or a tap changes the
   (is_review, seed) = (each(false, true), each(0..2))
   tab = open_tab("/")
   tab.resize(1280, 900)
-  if is_review {
-    hotel = Hotel { floors: 10, cards: 2, per_floor: 1, per_trip: 10, per_return: 5 }
-    save_night(tab, hotel, [], named: 0)
-  } else {
-    look_at(tab, [10, 2, 10, 1, 5])
-  }
+  if is_review { save_night(tab, small_hotel, [], named: 0) } else { look_at(tab, small_hotel) }
 
   var rng = random.new(seed + if is_review { 2 } else { 0 }), picked = 0
   var gestures = List<Gesture>()
@@ -171,7 +166,7 @@ test "two clicks or taps zoom if they're close together, and otherwise pick" {
   set_time_limit(3m)
   is_touch = each(false, true)
   tab = open_tab("/")
-  look_at(tab, [10, 2, 10, 1, 5])
+  look_at(tab, small_hotel)
   whole = tab.bounding_box(css(".tree")).width
   pairs = [
     (0ms, 0.0, true),
