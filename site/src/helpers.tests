@@ -3,7 +3,9 @@ import clock { FakeClock }
 import json
 import test_tabs { BoundingBox, BrowserTab, css, wait }
 import time
+import ./daily { Day }
 import ./hotel { Hotel }
+import ./logbook { Logbook }
 
 // Tests each floor in turn, and waits for the elevator.
 pub fn ride_to(tab: BrowserTab, floors: [Int]) {
@@ -58,22 +60,46 @@ pub fn start_design(tab: BrowserTab, hotel: Hotel) {
 // The minutes spent, the target and dawn.
 pub fn figures(tab: BrowserTab) -> List<Text> { tab.texts(css(".status-board dd")) }
 
-// A night in which these floors have been tested, as it's kept in a browser that has had no shifts.
+// A night in which these floors have been tested, as it's kept in the browser.
 pub fn night_text(
   hotel: Hotel,
   floors: [Int],
   named: Int? = none,
   is_practice: Bool = false,
+  shift: Day? = none,
+  logbook: Logbook = Logbook(),
 ) -> Text {
-  tested = floors.map(floor => "{floor}").join(",")
-  logbook = `"logbook":{"scores":[]}`
-  name = if named is some(floor) { "\"named\":{floor}," } else { "" }
-  "\{\"hotel\":{json.encode(hotel)},\"floors\":[{tested}],{name}\"is_practice\":{is_practice},{logbook}}"
+  var fields: List<Text> = [
+    "\"hotel\":{json.encode(hotel)}",
+    "\"floors\":[{floors.map(floor => "{floor}").join(",")}]",
+  ]
+
+  if named is some(floor) { fields.push("\"named\":{floor}") }
+  fields.push("\"is_practice\":{is_practice}")
+  if shift is some(day) { fields.push("\"opened_as\":{day},\"shift\":{day}") }
+  fields.push("\"logbook\":{json.encode(logbook)}")
+  "\{{fields.join(",")}}"
 }
 
 // Saves such a night, as another tab would.
-pub fn save_night(tab: BrowserTab, hotel: Hotel, floors: [Int], named: Int? = none) {
-  tab.store(:local, "night", night_text(hotel, floors, named: named))
+pub fn save_night(
+  tab: BrowserTab,
+  hotel: Hotel,
+  floors: [Int],
+  named: Int? = none,
+  shift: Day? = none,
+  logbook: Logbook = Logbook(),
+) {
+  tab.store(
+    :local,
+    "night",
+    night_text(hotel, floors, named: named, shift: shift, logbook: logbook),
+  )
+}
+
+// Puts the tab behind, by saving a night that it doesn't hear of.
+pub fn save_unheard(tab: BrowserTab, night: Text?) {
+  tab.store(:local, "night", night, is_heard: false)
 }
 
 pub fn pick(tab: BrowserTab, title: Str) {

@@ -1,7 +1,8 @@
 import ./catalog { Venue }
+import ./helpers { night_text, pick }
 import ./moves { rewound }
 import ./night { Night }
-import ./samples { grand, march_1, march_2 }
+import ./samples { february_28, grand, march_1, march_2 }
 import ./strategy
 
 test "a night that an earlier version saved reads as a journal with no shifts" {
@@ -11,6 +12,20 @@ test "a night that an earlier version saved reads as a journal with no shifts" {
   expect journal.day(march_1) is none
     and journal.has_try(march_1)
     and not journal.is_practice(march_1)
+}
+
+test "a saved night may leave out all but its hotel" {
+  hotel = json.encode(grand)
+  expect json.decode<Journal>("\{\"hotel\":{hotel}}") == Journal(grand)
+  expect json.decode<Journal>("\{\"hotel\":{hotel},\"floors\":[16]}").moves().floors == [16]
+}
+
+test "a shift is saved as the text that page tests use for one" {
+  day = each(Day(0), february_28, march_1, march_2)
+  var journal = Journal(hotel_on(day))
+  first_trip = journal.moves().with_trip(night_of(journal.moves()), 10)
+  expect journal.accept(copy journal, first_trip, none, day)
+  expect json.encode(journal) == night_text(hotel_on(day), [10], shift: day)
 }
 
 type When = yesterday | today | tomorrow

@@ -1,6 +1,6 @@
-import json
 import test_tabs { BrowserTab, css, open_tab, wait }
-import ./helpers { clock_at, figures, guess, logged, pick, place, ride_to, win }
+import time
+import ./helpers { clock_at, figures, guess, logged, pick, place, ride_to, save_night, win }
 import ./logbook { Logbook, Reason, Score }
 import ./samples { grand, tonights_route }
 
@@ -59,11 +59,12 @@ test "the logbook begins with 2027" with Clock = clock_at("2027-01-02T12:00:00Z"
   expect tab.texts(css(".logbook .link")) == ["2027-01-02", "2027-01-01"]
 }
 
-// Saves a logbook with these results, from `latest` backward.
-fn save_scores(tab: BrowserTab, latest: Day, scores: [Score]) {
+// A logbook with these results, from the eve of a date backward.
+fn logbook_before(date: Str, scores: [Score]) -> Logbook {
+  day = daily.day_of(time.Date.parse(date) else panic("a date")) else panic("it has a hotel")
   var logbook = Logbook()
-  for back, score in reverse scores { logbook.enter(latest - back, score) }
-  tab.store(:local, "night", json.fill(`{"hotel": ?, "logbook": ?}`, grand, logbook))
+  for back, score in reverse scores { logbook.enter(day - 1 - back, score) }
+  logbook
 }
 
 fn expect_whole(tab: BrowserTab, selector: Str, width: Int) {
@@ -79,7 +80,8 @@ test "the offer, the date, the verdict and a full logbook fit a phone"
   width = each(390, 360)
   tab = open_tab("/")
   tab.resize(width, 740)
-  save_scores(tab, 423, [Score.won(2, 512)] + Reason.all.map(reason => Score.lost(reason)))
+  scores = [Score.won(2, 512)] + Reason.all.map(reason => Score.lost(reason))
+  save_night(tab, grand, [], logbook: logbook_before("2028-02-29", scores))
   tab.click("Play tonight's hotel")
   expect place(tab) == "2028-02-29 · shift" and figures(tab)[1] == "235 min"
   expect_whole(tab, ".offer, .offer > *, .board, .venue-name", width)
@@ -105,7 +107,8 @@ test "the offer, the date, the verdict and a full logbook fit a phone"
 test "ten years of stars make one streak" with Clock = clock_at("2037-01-01T20:00:00Z") {
   set_time_limit(2m)
   tab = open_tab("/")
-  save_scores(tab, 3652, List.filled(3653, Score.won(3, 300)))
+  scores = List.filled(3653, Score.won(3, 300))
+  save_night(tab, grand, [], logbook: logbook_before("2037-01-01", scores))
   tab.click("Play tonight's hotel")
   ride_to(tab, [10])
   expect logged(tab) == ["under way", "Streak 3653 · best 3653"]

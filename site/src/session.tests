@@ -2,7 +2,7 @@ import random
 import test_tabs { BrowserTab, css, open_tab, wait }
 import ./catalog { Venue }
 import ./helpers {
-  figures, guess, logged, night_text, no_hint, pick, place, ride_to, save_night, win,
+  figures, guess, logged, night_text, no_hint, pick, place, ride_to, save_night, save_unheard, win,
 }
 import ./samples { grand, perfect_route, tonights_route }
 
@@ -99,7 +99,7 @@ test "a tab that hasn't heard of a dead card or a hint doesn't undo them" {
   tab = open_tab("/")
   ride_to(tab, [16])
   elsewhere = night_text(grand, [16, 22], is_practice: true)
-  tab.store(:local, "night", elsewhere, is_heard: false)
+  save_unheard(tab, elsewhere)
   ride_to(tab, [20])
   expect tab.texts(css(".key-card.dead")) == ["1"] and tab.texts(css(".piece")) == ["16", "22"]
   expect tab.texts(css(".venue-name")) == ["The Grand · practice"]
@@ -142,7 +142,7 @@ test "a move in a tab that's behind changes nothing, and the tab catches up" {
   move = each(Move.all)
   tab = ready_for(move)
   elsewhere = night_text(Venue.annex.hotel(), [7, 10])
-  tab.store(:local, "night", elsewhere, is_heard: false)
+  save_unheard(tab, elsewhere)
   make(tab, move)
   expect tab.stored(:local, "night") == elsewhere and tab.stored(:local, "records") is none
 
@@ -153,7 +153,7 @@ test "a move in a tab that's behind changes nothing, and the tab catches up" {
 
 test "starting over works even in a tab that's behind" {
   tab = open_tab("/")
-  tab.store(:local, "night", night_text(Venue.annex.hotel(), [7, 10]), is_heard: false)
+  save_unheard(tab, night_text(Venue.annex.hotel(), [7, 10]))
   tab.click("Start over")
   expect tab.stored(:local, "night") == night_text(grand, [])
 }
@@ -348,7 +348,7 @@ test "a hint that's held back keeps a result that this tab hadn't heard of" {
   guess(elsewhere)
   pick(elsewhere, "The Grand")
   for it in [elsewhere, tab] { ride_to(it, [16]) }
-  tab.store(:local, "night", elsewhere.stored(:local, "night"), is_heard: false)
+  save_unheard(tab, elsewhere.stored(:local, "night"))
   tab.set_storage_full(true)
   tab.click("Hint")
   expect tab.is_visible(no_hint)

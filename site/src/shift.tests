@@ -1,14 +1,10 @@
-import json
 import test_tabs { BrowserTab, css, open_tab, wait }
 import ./daily { Day, hotel_on }
 import ./helpers {
-  clock_at, figures, guess, logged, look_at, no_hint, pick, place, ride_to, set_dials, start_design,
-  win,
+  clock_at, figures, guess, logged, look_at, no_hint, pick, place, ride_to, save_night,
+  save_unheard, set_dials, start_design, win,
 }
 import ./hotel { Hotel }
-import ./journal { Journal }
-import ./night { Night }
-import ./plan { Plan }
 import ./samples { february_28, march_1, march_2, tomorrows_hotel, tonights_hotel, tonights_route }
 
 with test_tabs
@@ -128,7 +124,7 @@ test "a tab that hasn't heard of a shift still asks before giving it up" {
   (answer, after) = each(("Keep playing", "2027-03-01 · shift"), ("Give it up", "The Annex"))
   (elsewhere, tab) = (open_tonight(), open_tab("/", browser: "phone"))
   ride_to(elsewhere, [15])
-  tab.store(:local, "night", elsewhere.stored(:local, "night"), is_heard: false)
+  save_unheard(tab, elsewhere.stored(:local, "night"))
   pick(tab, "The Annex")
   expect is_warning(tab)
   tab.click(answer)
@@ -259,14 +255,9 @@ test "a shift is called tonight's just when its date is today, and otherwise by 
     (march_1, "2027-03-01"),
     (march_2, "2027-03-02"),
   )
-  hotel = hotel_on(day)
-  var journal = Journal(hotel)
-  first_trip = journal.moves().with_trip(Night(Frozen.of(Plan(hotel))), 10)
-  expect journal.accept(copy journal, first_trip, none, day)
-
   tab = open_tab("/")
-  tab.store(:local, "night", json.encode(journal))
-  for warning in warnings(tab, hotel) {
+  save_night(tab, hotel_on(day), [10], shift: day)
+  for warning in warnings(tab, hotel_on(day)) {
     expect warning.lower_ascii().contains("tonight") == (day == march_1)
     expect day == march_1 or warning.contains(date)
   }

@@ -1,6 +1,6 @@
 import test_tabs { BrowserTab, css, open_tab }
-import ./helpers { ride_to }
-import ./samples { perfect_route }
+import ./helpers { ride_to, save_night }
+import ./samples { climb, perfect_route, quickest_hotel }
 
 with test_tabs
 
@@ -80,11 +80,7 @@ test "dawn ends the night" {
 
 test "the limit can be the lobby" {
   tab = open_tab("/")
-  tab.store(
-    :local,
-    "night",
-    saved_night(`"per_floor": 0, "per_trip": 1, "per_return": 0`, "3, 2, 1"),
-  )
+  save_night(tab, quickest_hotel(4, 3), [3, 2, 1])
   tab.click("Name the lobby as the limit")
   expect verdict(tab)[1].starts_with("The limit is the lobby.")
   expect tab.texts(css(".leaf.traced .total")) == ["3 min"]
@@ -92,11 +88,7 @@ test "the limit can be the lobby" {
 
 test "a limit that's found on the stroke of dawn can't be named" {
   tab = open_tab("/")
-  tab.store(
-    :local,
-    "night",
-    saved_night(`"per_floor": 0, "per_trip": 30, "per_return": 0`, "1, 2, 3, 4"),
-  )
+  save_night(tab, Hotel { ..quickest_hotel(4, 3), per_trip: 30 }, climb(4))
   expect verdict(tab)
     == ["Dawn got there first", "You tracked the limit down to floor 3, but too late."]
   expect tab.texts(css(".clock")) == ["6:00 am"]
@@ -105,16 +97,7 @@ test "a limit that's found on the stroke of dawn can't be named" {
 test "naming the limit with a double click doesn't also press what appears under it" {
   tab = open_tab("/")
   tab.resize(390, 800)
-  tab.store(
-    :local,
-    "night",
-    saved_night(`"per_floor": 0, "per_trip": 1, "per_return": 0`, "3, 2, 1"),
-  )
+  save_night(tab, quickest_hotel(4, 3), [3, 2, 1])
   tab.double_click("Name the lobby as the limit")
   expect verdict(tab).first() == "A perfect night"
-}
-
-// A night in a hotel of four floors.
-fn saved_night(charges: Str, floors: Str) -> Text {
-  "\{\"hotel\": \{\"floors\": 4, \"cards\": 3, {charges}}, \"floors\": [{floors}]}"
 }
