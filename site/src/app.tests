@@ -1,5 +1,5 @@
 import test_tabs { BrowserTab, css, open_tab, wait }
-import ./helpers { figures, ride_to, save_night }
+import ./helpers { figures, pick, ride_to, save_night }
 import ./hotel { Hotel }
 import ./samples { climb }
 
@@ -65,8 +65,7 @@ test "the player is warned before risking the last card, or the dawn" {
 
 test "a trip that would end on the stroke of dawn gets the warning too" {
   tab = open_tab("/")
-  tab.click("Hotels")
-  tab.click("The Interview")
+  pick(tab, "The Interview")
 
   // Every trip takes 30 minutes here, and dawn is at 270.
   ride_to(tab, [1, 2, 3, 4, 5, 6, 7])

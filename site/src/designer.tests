@@ -2,21 +2,12 @@ import random
 import test_tabs { BrowserTab, css, open_tab, wait }
 import ./helpers {
   clock_at, dials, figures, guess, has_dials_at, logged, look_at, pick, ride_to, set_dials,
-  start_design, win,
+  stars_won, start_design, trace_limit, traced, win,
 }
 import ./hotel { Hotel }
 import ./samples { grand, slowest_hotel, small_hotel, tied_hotel, tomorrows_hotel, tonights_hotel }
 
 with test_tabs
-
-fn trace_limit(tab: BrowserTab, limit: Int) {
-  tab.type(css(".preview select"), "If the limit is {limit}")
-}
-
-// The traced limit, and then its route.
-fn traced(tab: BrowserTab) -> List<Text> {
-  tab.texts(css(".preview .leaf.traced .limit")) + tab.texts(css(".preview .steps li"))
-}
 
 fn first_floor(tab: BrowserTab, within: Str = ".preview") -> Text? {
   tab.attribute(css("{within} .branch.first"), "data-floor")
@@ -87,7 +78,7 @@ test "looking leaves the night as it was, and the design isn't remembered" {
   expect first_floor(tab) == "16" and tab.count(css(".stop")) == 0
   tab.click("Close")
   win(tab, [22, 18, 19, 20, 21], 20)
-  expect tab.attribute(css(".verdict .rating"), "aria-label") == "3 of 3 stars"
+  expect stars_won(tab) == "3 of 3 stars"
 }
 
 test "a design whose tree is shown starts as any other does" {
@@ -111,7 +102,7 @@ test "the review's tree follows the player on a tie, and the designer's doesn't"
   tab.click("Hotels")
   tab.click("Show the best strategy")
   expect first_floor(tab) == "2"
-  trace_limit(tab, 7)
+  tab.type(css(".preview select"), "If the limit is 7")
   tab.click("Close")
   expect tab.screen() == review and first_floor(tab, within: ".review") == "4"
 }

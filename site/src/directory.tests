@@ -1,7 +1,9 @@
 import random
 import test_tabs { BrowserTab, css, open_blank_tab, open_tab }
 import ./catalog { Venue }
-import ./helpers { figures, has_dials_at, ride_to, save_night, set_dials, start_design }
+import ./helpers {
+  figures, has_dials_at, is_asking, pick, place, ride_to, save_night, set_dials, start_design, win,
+}
 import ./samples { climb, grand, perfect_route }
 
 with test_tabs
@@ -25,10 +27,9 @@ test "each hotel has its own target" {
   ]
 
   for (title, target) in targets {
-    tab.click("Hotels")
-    tab.click(title)
+    pick(tab, title)
     expect figures(tab) == ["0 min", "{target} min", "{target + 30} min"]
-    expect tab.texts(css(".venue-name")) == [title]
+    expect place(tab) == title
   }
 }
 
@@ -65,11 +66,9 @@ test "a hotel keeps the most stars that were earned in it" {
   expect stars_shown(tab, "The Grand") == "0 of 3 stars"
 
   tab.click("Try again")
-  ride_to(tab, perfect_route)
-  tab.click("Name floor 20 as the limit")
+  win(tab, perfect_route, 20)
   tab.click("Try again")
-  ride_to(tab, [10, 20, 14, 11, 12, 13])
-  tab.click("Name floor 12 as the limit")
+  win(tab, [10, 20, 14, 11, 12, 13], 12)
   tab.reload()
   expect stars_shown(tab, "The Grand") == "3 of 3 stars"
   expect stars_shown(tab, "The Annex") == "0 of 3 stars"
@@ -79,12 +78,10 @@ test "stars don't fall when nothing can be saved" {
   set_time_limit(2m)
   tab = open_tab("/")
   tab.set_storage_full(true)
-  ride_to(tab, perfect_route)
-  tab.click("Name floor 20 as the limit")
+  win(tab, perfect_route, 20)
   expect stars_shown(tab, "The Grand") == "3 of 3 stars"
   tab.click("Try again")
-  ride_to(tab, [10, 20, 14, 11, 12, 13])
-  tab.click("Name floor 12 as the limit")
+  win(tab, [10, 20, 14, 11, 12, 13], 12)
   expect stars_shown(tab, "The Grand") == "3 of 3 stars"
 }
 
@@ -141,7 +138,7 @@ test "a saved night with free trips gives way to The Grand, and the stars are ke
   )
   tab.visit("/")
   expect figures(tab) == ["0 min", "226 min", "256 min"]
-  expect tab.texts(css(".venue-name")) == ["The Grand"]
+  expect place(tab) == "The Grand"
   expect tab.attribute(css(".cards"), "aria-label") == "3 cards left"
   expect stars_shown(tab, "The Grand") == "3 of 3 stars"
 
@@ -157,15 +154,14 @@ test "any other night that an earlier version saved still opens" {
   tab.store(:local, "night", "\{\"hotel\":{hotel},\"floors\":[1],\"is_practice\":true}")
   tab.visit("/")
   expect figures(tab)[0] == "{spent} min"
-  expect tab.texts(css(".venue-name")) == ["Your own hotel · practice"]
+  expect place(tab) == "Your own hotel · practice"
 }
 
 test "the designer opens on the last design that was started" {
   design = Hotel { floors: 10, cards: 1, per_floor: 2, per_trip: 5, per_return: 7 }
   tab = open_tab("/")
   start_design(tab, design)
-  tab.click("Hotels")
-  tab.click("The Annex")
+  pick(tab, "The Annex")
   tab.click("Hotels")
   tab.type("Floors", "20")
   tab.click("Close")
@@ -178,7 +174,7 @@ type Errand = design | half_design | pick_hotel | start_over | ride | reload
 
 // Answers the question, which has to be asked just when a night is under way.
 fn is_started(tab: BrowserTab, is_under_way: Bool, agrees: Bool) -> Bool {
-  expect tab.is_visible("Give up this night?") == is_under_way
+  expect is_asking(tab) == is_under_way
   if is_under_way {
     tab.click(if agrees { "Give it up" } else { "Keep playing" })
   }

@@ -113,7 +113,26 @@ pub fn win(tab: BrowserTab, floors: [Int], limit: Int) {
 }
 
 // What's written beside the clock.
-pub fn place(tab: BrowserTab) -> Text { tab.texts(css(".venue-name"))[0] }
+pub fn place(tab: BrowserTab) -> Text {
+  [name] = tab.texts(css(".venue-name")) else panic("it's written once")
+  name
+}
+
+pub fn is_advising(tab: BrowserTab) -> Bool { tab.has_text(css(".narration"), "day porter") }
+
+pub fn is_asking(tab: BrowserTab) -> Bool { tab.is_visible("Give up this night?") }
+
+// What a screen reader hears of the verdict's stars.
+pub fn stars_won(tab: BrowserTab) -> Text? { tab.attribute(css(".verdict .rating"), "aria-label") }
+
+pub fn trace_limit(tab: BrowserTab, limit: Int) {
+  tab.type("Limit to trace", "If the limit is {limit}")
+}
+
+// The traced limit, and then its route.
+pub fn traced(tab: BrowserTab) -> List<Text> {
+  tab.texts(css(".leaf.traced .limit")) + tab.texts(css(".steps li"))
+}
 
 pub fn clock_at(moment: Str) -> FakeClock {
   FakeClock { ms: (time.parse(moment) else panic("a moment")).ms() }

@@ -1,7 +1,7 @@
 import random
 import test_tabs { BoundingBox, BrowserTab, css, open_tab }
 import ./catalog { Venue }
-import ./helpers { figures, is_inside, ride_to, save_night }
+import ./helpers { figures, is_inside, ride_to, save_night, trace_limit, win }
 import ./hotel { Hotel }
 import ./night { replay }
 import ./plan { Plan }
@@ -66,15 +66,14 @@ test "a route that ends with a live card stops on that floor" {
 
 test "a perfect night lies along the tree" {
   tab = open_tab("/")
-  ride_to(tab, perfect_route)
-  tab.click("Name floor 20 as the limit")
+  win(tab, perfect_route, 20)
   expect tab.attribute(css(".your-line"), "d") == tab.attribute(css(".trace"), "d")
 }
 
 test "any limit's route can be traced" {
   tab = slow_night()
   expect tab.texts(css(".leaf.traced .limit")) == ["limit 12"]
-  tab.type("Limit to trace", "If the limit is 16")
+  trace_limit(tab, 16)
   expect tab.texts(css(".steps li")) == ["16 ✓", "22 ✕", "18 ✕", "17 ✕", "224 min"]
   expect tab.texts(css(".fork.traced")) == ["16", "17", "18", "22"]
   tab.click(css(".leaf[data-limit='20']"))
@@ -135,7 +134,7 @@ test "the tree stays still while routes of different lengths are traced" {
   tab.click("Start this night")
   ride_to(tab, [9])
   short = tab.bounding_box(css(".tracer")).height
-  tab.type("Limit to trace", "If the limit is 30")
+  trace_limit(tab, 30)
   expect tab.count(css(".steps li")) == 31 and tab.bounding_box(css(".tracer")).height == short
 }
 
@@ -211,7 +210,7 @@ fn minutes_in(texts: [Text]) -> List<Int> {
 test "the review starts afresh when another tab's night took just as long" {
   tab = open_tab("/")
   save_night(tab, Venue.interview.hotel(), [1, 2], named: 5)
-  tab.type("Limit to trace", "If the limit is 35")
+  trace_limit(tab, 35)
   tab.click("Trip 2")
 
   hotel = Hotel { floors: 10, cards: 2, per_floor: 0, per_trip: 60, per_return: 0 }
@@ -240,7 +239,7 @@ test "whichever night came before, a review opens as it would after a reload" {
     tab.reload()
     expect shown == tab.screen()
 
-    tab.type("Limit to trace", "If the limit is {hotel.floors}")
+    trace_limit(tab, hotel.floors)
     tab.click("Trip {route.size}")
   }
 }
@@ -304,7 +303,7 @@ test "however long the traced route is, its total is in view and the tree stays 
   save_night(tab, slowest_hotel(40, 1), [1, 2, 9])
   below_heading = tab.bounding_box(css(".tree")).y - tab.bounding_box(css(".strategy h2")).y
   for limit in [0, 1, 2, 3, 4, 5, 6, 8, 12, 20, 39, 40] {
-    tab.type("Limit to trace", "If the limit is {limit}")
+    trace_limit(tab, limit)
 
     // The card climbs a floor at a time, and is carried down unless it survives on the roof.
     total = if limit == 40 { 63 * 40 } else { 66 * (limit + 1) + 60 }

@@ -2,7 +2,8 @@ import random
 import test_tabs { BrowserTab, css, open_tab, wait }
 import ./catalog { Venue }
 import ./helpers {
-  figures, guess, logged, night_text, no_hint, pick, place, ride_to, save_night, save_unheard, win,
+  figures, guess, is_advising, is_asking, logged, night_text, no_hint, pick, place, ride_to,
+  save_night, save_unheard, stars_won, win,
 }
 import ./samples { grand, perfect_route, tonights_route }
 
@@ -16,7 +17,7 @@ test "following the hints meets the target, but earns no stars" {
     expect tab.has_text(css(".narration"), "You can still be done in 226 minutes.")
     tab.click(css("#test"))
     wait(2s)
-    expect not tab.has_text(css(".narration"), "day porter")
+    expect not is_advising(tab)
   }
 
   tab.reload()
@@ -34,10 +35,10 @@ test "a hint says so when the night can't be saved" {
     "The day porter's note says to try floor 9. But even perfect play takes 332 minutes now, which is too late.",
   ]
 
-  expect tab.texts(css(".venue-name")) == ["The Grand · practice"]
+  expect place(tab) == "The Grand · practice"
   tab.click("Start over")
   tab.click("Give it up")
-  expect tab.texts(css(".venue-name")) == ["The Grand"]
+  expect place(tab) == "The Grand"
 }
 
 test "going back keeps the trips before that one, as practice" {
@@ -45,7 +46,7 @@ test "going back keeps the trips before that one, as practice" {
   ride_to(tab, [30, 29, 5])
   tab.click("Play again from trip 3")
   expect tab.texts(css(".piece")) == ["30", "29"] and figures(tab)[0] == "178 min"
-  expect tab.texts(css(".venue-name")) == ["The Grand · practice"]
+  expect place(tab) == "The Grand · practice"
   expect tab.count(css(".review")) == 0 and tab.is_focused("Test floor 1")
 }
 
@@ -54,7 +55,7 @@ test "going back to the first trip is a fresh night" {
   ride_to(tab, [30, 29, 5])
   tab.click("Trip 1")
   tab.click("Play again from trip 1")
-  expect figures(tab)[0] == "0 min" and tab.texts(css(".venue-name")) == ["The Grand"]
+  expect figures(tab)[0] == "0 min" and place(tab) == "The Grand"
 }
 
 test "a night that's won after going back earns no stars" {
@@ -65,8 +66,7 @@ test "a night that's won after going back earns no stars" {
   tab.click("Guess anyway")
   tab.click("Trip 5")
   tab.click("Play again from trip 5")
-  ride_to(tab, perfect_route[4..])
-  tab.click("Name floor 20 as the limit")
+  win(tab, perfect_route[4..], 20)
   expect tab.texts(css(".verdict h2")) == ["A perfect night"] and tab.count(css(".rating")) == 0
   expect tab.stored(:local, "records") is none
 }
@@ -80,19 +80,18 @@ test "a hint in one tab makes the night practice in the other, even during its r
   wait(300ms)
   second.click("Hint")
   wait(2s)
-  ride_to(first, [21])
-  first.click("Name floor 20 as the limit")
-  expect first.texts(css(".venue-name")) == ["The Grand · practice"]
+  win(first, [21], 20)
+  expect place(first) == "The Grand · practice"
   expect first.count(css(".rating")) == 0 and first.stored(:local, "records") is none
 }
 
 test "a hint isn't left on show when another tab starts a night that counts" {
   (first, second) = (open_tab("/"), open_tab("/"))
   first.click("Hint")
-  expect first.has_text(css(".narration"), "day porter")
+  expect is_advising(first)
   second.click("Start over")
-  expect not first.has_text(css(".narration"), "day porter")
-  expect first.texts(css(".venue-name")) == ["The Grand"] and first.is_visible("Test floor 15")
+  expect not is_advising(first)
+  expect place(first) == "The Grand" and first.is_visible("Test floor 15")
 }
 
 test "a tab that hasn't heard of a dead card or a hint doesn't undo them" {
@@ -102,7 +101,7 @@ test "a tab that hasn't heard of a dead card or a hint doesn't undo them" {
   save_unheard(tab, elsewhere)
   ride_to(tab, [20])
   expect tab.texts(css(".key-card.dead")) == ["1"] and tab.texts(css(".piece")) == ["16", "22"]
-  expect tab.texts(css(".venue-name")) == ["The Grand · practice"]
+  expect place(tab) == "The Grand · practice"
 
   // It has caught up, and can play on.
   ride_to(tab, [18])
@@ -158,8 +157,6 @@ test "starting over works even in a tab that's behind" {
   expect tab.stored(:local, "night") == night_text(grand, [])
 }
 
-fn is_asking(tab: BrowserTab) -> Bool { tab.is_visible("Give up this night?") }
-
 test "a night that's under way is given up only if the player agrees" {
   set_time_limit(2m)
   tab = open_tab("/")
@@ -167,8 +164,7 @@ test "a night that's under way is given up only if the player agrees" {
   shown = tab.screen()
   expect figures(tab)[0] == "94 min" and tab.has_text(css(".narration"), "floor 16 to floor 21")
 
-  tab.click("Hotels")
-  tab.click("The Grand")
+  pick(tab, "The Grand")
   expect tab.screen() == shown
 
   tab.click("Start over")
@@ -176,8 +172,7 @@ test "a night that's under way is given up only if the player agrees" {
   tab.click("Keep playing")
   expect tab.screen() == shown
 
-  tab.click("Hotels")
-  tab.click("The Annex")
+  pick(tab, "The Annex")
   expect is_asking(tab)
   tab.press("escape")
   tab.click("Close")
@@ -185,8 +180,7 @@ test "a night that's under way is given up only if the player agrees" {
   tab.reload()
   expect tab.screen() == shown
 
-  tab.click("Hotels")
-  tab.click("The Annex")
+  pick(tab, "The Annex")
   tab.click("Give it up")
   expect figures(tab) == ["0 min", "128 min", "158 min"] and tab.count(css(".directory")) == 0
 }
@@ -196,18 +190,17 @@ test "a night is under way from its first trip until it ends" {
   tab = open_tab("/")
   tab.click("Hint")
   tab.click("Start over")
-  expect not is_asking(tab) and tab.texts(css(".venue-name")) == ["The Grand"]
+  expect not is_asking(tab) and place(tab) == "The Grand"
 
   ride_to(tab, [30, 29, 5])
-  tab.click("Hotels")
-  tab.click("The Grand")
+  pick(tab, "The Grand")
   expect not is_asking(tab) and figures(tab)[0] == "0 min"
 
   ride_to(tab, perfect_route)
   tab.click("Start over")
   tab.click("Keep playing")
   tab.click("Name floor 20 as the limit")
-  expect tab.attribute(css(".verdict .rating"), "aria-label") == "3 of 3 stars"
+  expect stars_won(tab) == "3 of 3 stars"
 }
 
 test "a design asks first too, unless it's the hotel that's being played" {
@@ -225,7 +218,7 @@ test "a design asks first too, unless it's the hotel that's being played" {
   expect figures(tab)[0] == "36 min" and tab.value("Minutes at the desk") == "11"
   tab.click("Start this night")
   tab.click("Give it up")
-  expect figures(tab)[0] == "0 min" and tab.texts(css(".venue-name")) == ["Your own hotel"]
+  expect figures(tab)[0] == "0 min" and place(tab) == "Your own hotel"
 }
 
 test "declining keeps the hint, and Escape closes only the question" {
@@ -234,8 +227,7 @@ test "declining keeps the hint, and Escape closes only the question" {
   ride_to(tab, [16])
   tab.click("Hint")
   shown = tab.screen()
-  tab.click("Hotels")
-  tab.click("The Annex")
+  pick(tab, "The Annex")
   question = tab.bounding_box(css(".confirm"))
   expect question.x >= 0.0 and question.x + question.width <= 390.0
   tab.press("escape")
@@ -276,9 +268,8 @@ test "a hint for the floor that's already picked makes the night practice" {
   tab.type("Floor", "16")
   tab.click("Hint")
   expect tab.has_text(css(".narration"), "The day porter's note says to try floor 16.")
-  expect tab.texts(css(".venue-name")) == ["The Grand · practice"]
-  ride_to(tab, perfect_route)
-  tab.click("Name floor 20 as the limit")
+  expect place(tab) == "The Grand · practice"
+  win(tab, perfect_route, 20)
   expect tab.texts(css(".verdict h2")) == ["A perfect night"] and tab.count(css(".rating")) == 0
   expect tab.stored(:local, "records") is none
 }
@@ -302,14 +293,14 @@ test "a hint isn't answered if a reload would bring the night back as one that c
   ride_to(tab, [16])
   tab.set_storage_full(true)
   tab.click("Hint")
-  expect not tab.has_text(css(".narration"), "day porter") and tab.is_visible("Test floor 23")
+  expect not is_advising(tab) and tab.is_visible("Test floor 23")
   expect tab.is_visible(no_hint)
 
   tab.set_storage_full(false)
   tab.click("Hint")
-  expect tab.has_text(css(".narration"), "day porter")
+  expect is_advising(tab)
   tab.reload()
-  expect tab.texts(css(".venue-name")) == ["The Grand · practice"]
+  expect place(tab) == "The Grand · practice"
 }
 
 test "a night earns its stars after two hints are held back" {
@@ -320,7 +311,7 @@ test "a night earns its stars after two hints are held back" {
   for _ in 0..2 {
     tab.click("Hint")
     expect place(tab) == "The Grand" and tab.is_visible(no_hint)
-    expect not tab.has_text(css(".narration"), "day porter") and tab.is_visible("Test floor 23")
+    expect not is_advising(tab) and tab.is_visible("Test floor 23")
   }
 
   tab.set_storage_full(false)
@@ -383,9 +374,9 @@ test "whenever storage fills up, no trip of a hinted night comes back in one tha
     if step < 2 { ride_to(tab, [perfect_route[step]]) } else { tab.click("Hint") }
   }
 
-  is_answered = tab.has_text(css(".narration"), "day porter")
+  is_answered = is_advising(tab)
   tab.reload()
-  counts_again = tab.count(css(".piece")) > 0 and tab.texts(css(".venue-name")) == ["The Grand"]
+  counts_again = tab.count(css(".piece")) > 0 and place(tab) == "The Grand"
   expect is_answered == not counts_again
 }
 
@@ -421,7 +412,7 @@ test "however storage comes and goes, asking for a hint costs the stars just whe
         tab.click("Hint")
         if is_tonight and not shown.is_hinted { tab.click("Take the hint") }
         is_held_back = is_full and kept.trips > 0 and not kept.is_hinted
-        expect tab.has_text(css(".narration"), "day porter") == not is_held_back
+        expect is_advising(tab) == not is_held_back
         if is_held_back {
           expect (tab.texts(css(".status-board, .controls")), logged(tab)) == before
         } else {

@@ -1,5 +1,5 @@
 import test_tabs { css, in_row, open_tab, wait }
-import ./helpers { figures, guess, logged, pick, place, ride_to, win }
+import ./helpers { figures, guess, is_asking, logged, pick, place, ride_to, win }
 import ./samples { tonights_route }
 
 with test_tabs
@@ -58,7 +58,7 @@ test "a link is like picking that date's hotel, and acts once" {
   tab = open_tab("/")
   ride_to(tab, [16])
   tab.visit("/?night=2027-01-01")
-  expect tab.is_visible("Give up this night?")
+  expect is_asking(tab)
   if each(true, false) { tab.click("Keep playing") }
   tab.reload()
   expect tab.count(css("dialog")) == 0 and place(tab) == "The Grand" and figures(tab)[0] == "36 min"

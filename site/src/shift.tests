@@ -1,7 +1,7 @@
 import test_tabs { BrowserTab, css, open_tab, wait }
 import ./daily { Day, hotel_on }
 import ./helpers {
-  clock_at, figures, guess, logged, look_at, no_hint, pick, place, ride_to, save_night,
+  clock_at, figures, guess, is_advising, logged, look_at, no_hint, pick, place, ride_to, save_night,
   save_unheard, set_dials, start_design, win,
 }
 import ./hotel { Hotel }
@@ -16,8 +16,6 @@ fn open_tonight() -> BrowserTab {
 }
 
 fn is_warning(tab: BrowserTab) -> Bool { tab.screen().contains("Tonight's try will be lost") }
-
-fn is_advising(tab: BrowserTab) -> Bool { tab.has_text(css(".narration"), "day porter") }
 
 test "a hint that would cost the shift asks first" {
   set_time_limit(2m)

@@ -1,5 +1,5 @@
 import test_tabs { BrowserTab, css, open_blank_tab, open_tab, wait }
-import ./helpers { clock_at, figures, logged, pick, place, ride_to, win }
+import ./helpers { clock_at, figures, logged, pick, place, ride_to, stars_won, win }
 import ./samples { perfect_route, tonights_route }
 
 with test_tabs
@@ -30,7 +30,7 @@ test "looking costs nothing, the first night is the shift, and every later one i
   tab.reload()
   expect place(tab) == "2027-03-01 · shift" and figures(tab)[0] == "201 min"
   win(tab, [17, 16], 15)
-  expect tab.attribute(css(".verdict .rating"), "aria-label") == "3 of 3 stars"
+  expect stars_won(tab) == "3 of 3 stars"
   tab.click("Hotels")
   expect tab.count(css(".venue .rating")) == 6 and tab.count(css(".venue .earned")) == 0
   tab.click("Close")
@@ -65,7 +65,7 @@ test "a shift belongs to the date of its first move, however late it's finished"
   tab.click("2027-03-01")
   expect place(tab) == "2027-03-01 · shift" and figures(tab)[0] == "70 min"
   win(tab, [21, 17, 16], 15)
-  expect tab.attribute(css(".verdict .rating"), "aria-label") == "3 of 3 stars"
+  expect stars_won(tab) == "3 of 3 stars"
   expect logged(tab, days: 2) == ["not played", "★★★ 487 min", "Streak 1 · best 1"]
   pick(tab, "Tonight's hotel")
   expect place(tab) == "2027-03-02 · shift"

@@ -1,6 +1,6 @@
 import random
 import test_tabs { BrowserTab, css, open_blank_tab, open_tab, wait }
-import ./helpers { look_at, save_night, win }
+import ./helpers { look_at, save_night, trace_limit, traced, win }
 import ./hotel { Hotel }
 import ./samples { grand, perfect_route, small_hotel }
 
@@ -8,17 +8,12 @@ with test_tabs
 
 fn row(limit: Int) -> Text { css(".leaf[data-limit='{limit}']") }
 
-// The traced limit, and then its route.
-fn traced(tab: BrowserTab) -> List<Text> {
-  tab.texts(css(".leaf.traced .limit")) + tab.texts(css(".steps li"))
-}
-
 test "a limit that's picked stays traced as the mouse crosses the tree" {
   set_time_limit(2m)
   tab = open_tab("/")
   tab.resize(1280, 800)
   look_at(tab, small_hotel)
-  tab.type("Limit to trace", "If the limit is 5")
+  trace_limit(tab, 5)
   for limit in 7..=10 { tab.hover(row(limit)) }
   tab.hover("Cards")
   tab.type("Cards", "3")
@@ -50,7 +45,7 @@ test "a swipe over either tree scrolls it, and only a tap picks a limit" {
   tab.resize(390, 760)
   tab.visit("/")
   look_at(tab, Hotel { ..grand, floors: 40 })
-  tab.type("Limit to trace", "If the limit is 2")
+  trace_limit(tab, 2)
   for rows_down in [12, 20, 28] { swipe_up(tab, rows_down) }
   expect traced(tab) == ["limit 2", "22 ✕", "7 ✕", "1 ✓", "2 ✓", "3 ✕", "194 min"]
   tab.tap(row(3))
@@ -85,7 +80,7 @@ const frame: Text = css(".zoomable-frame")
 fn make(tab: BrowserTab, gesture: Gesture, x: F64, y: F64, limit: Int) {
   tab.point_at(frame, x, y)
   match gesture {
-    :list => tab.type("Limit to trace", "If the limit is {limit}")
+    :list => trace_limit(tab, limit)
     :click => press_mouse(tab)
     :tap => touch(tab, x, y)
     :point => tab.point_at(frame, x, y + 40.0)
@@ -177,7 +172,7 @@ test "two clicks or taps zoom if they're close together, and otherwise pick" {
   ]
 
   for (pause, distance, zooms) in pairs {
-    tab.type("Limit to trace", "If the limit is 0")
+    trace_limit(tab, 0)
     tab.press_in(frame, "0")
     wait(1s)
     (limit, y) = rows_in_reach(tab)[7]

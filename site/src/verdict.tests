@@ -1,12 +1,10 @@
 import test_tabs { BrowserTab, css, open_tab }
-import ./helpers { ride_to, save_night }
+import ./helpers { place, ride_to, save_night, stars_won, win }
 import ./samples { climb, perfect_route, quickest_hotel }
 
 with test_tabs
 
 fn verdict(tab: BrowserTab) -> List<Text> { tab.texts(css(".verdict h2, .verdict > p")) }
-
-fn stars(tab: BrowserTab) -> Text? { tab.attribute(css(".verdict .rating"), "aria-label") }
 
 test "meeting the target earns three stars" {
   tab = open_tab("/")
@@ -15,7 +13,7 @@ test "meeting the target earns three stars" {
   tab.click("Name floor 20 as the limit")
   expect verdict(tab)
     == ["A perfect night", "The limit is floor 20. Nobody could be sure of it in less time."]
-  expect stars(tab) == "3 of 3 stars" and tab.count(css(".earned")) == 3
+  expect stars_won(tab) == "3 of 3 stars" and tab.count(css(".earned")) == 3
   expect tab.is_focused(css(".verdict"))
 
   tab.reload()
@@ -27,14 +25,13 @@ test "meeting the target earns three stars" {
 
 test "a slower night says how much slower" {
   tab = open_tab("/")
-  ride_to(tab, [15, 21, 24, 26, 27, 28, 29, 30])
-  tab.click("Name floor 29 as the limit")
+  win(tab, [15, 21, 24, 26, 27, 28, 29, 30], 29)
   expect verdict(tab)
     == ["Solved before dawn", "The limit is floor 29. You took 4 minutes more than the target."]
-  expect stars(tab) == "2 of 3 stars"
+  expect stars_won(tab) == "2 of 3 stars"
   expect tab.attribute(css(".plaque"), "transform") == "translate(404 129)"
   tab.click("Next: The Antique")
-  expect tab.texts(css(".venue-name")) == ["The Antique"] and tab.count(css(".plaque")) == 0
+  expect place(tab) == "The Antique" and tab.count(css(".plaque")) == 0
 }
 
 test "a guess can be taken back, and if it isn't, the hotel refutes it" {
