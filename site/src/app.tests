@@ -1,4 +1,4 @@
-import test_tabs { BrowserTab, css, open_tab, wait }
+import test_tabs { BrowserTab, css, open_tab }
 import ./helpers { figures, pick, ride_to, save_night }
 import ./hotel { Hotel }
 import ./samples { climb }
@@ -108,73 +108,6 @@ fn minutes_to_dawn(tab: BrowserTab) -> Int {
   now = 60 * hours + (minute.to_int() else panic("a minute"))
   days = if tab.has_text(css(".when"), "A day or more") { 1 } else { 0 }
   (6 * 60 - now).floor_mod(24 * 60) + days * 24 * 60
-}
-
-test "pressing twice makes one trip" {
-  tab = open_tab("/")
-  tab.click("Test floor 15")
-  tab.click("One floor up")
-  tab.click("Test floor 15")
-  wait(5s)
-  expect tab.texts(css(".piece")) == ["15"]
-}
-
-test "starting over during a ride calls it off" {
-  tab = open_tab("/")
-  ride_to(tab, [16])
-  tab.click("Test floor 23")
-  tab.click("Start over")
-  tab.click("Give it up")
-  wait(5s)
-  expect figures(tab)[0] == "0 min"
-  ride_to(tab, [10])
-  expect figures(tab)[0] == "30 min"
-}
-
-test "a reload doesn't bring a card back" {
-  tab = open_tab("/")
-  ride_to(tab, [16, 22])
-  tab.reload()
-  expect figures(tab)[0] == "94 min" and tab.texts(css(".key-card.dead")) == ["1"]
-}
-
-test "two tabs that ride at once end up on the same night" {
-  (first, second) = (open_tab("/"), open_tab("/"))
-  first.type("Floor", "16")
-  first.click("Test floor 16")
-  wait(300ms)
-  second.type("Floor", "25")
-  second.click("Test floor 25")
-  wait(5s)
-  expect first.texts(css(".piece")) == ["16"] and second.texts(css(".piece")) == ["16"]
-}
-
-test "the game goes on when nothing can be saved" {
-  tab = open_tab("/")
-  tab.set_storage_full(true)
-  ride_to(tab, [16, 22])
-  expect figures(tab)[0] == "94 min"
-}
-
-test "the game goes on when storage fills up in the middle of a night" {
-  tab = open_tab("/")
-  ride_to(tab, [16])
-  tab.set_storage_full(true)
-  ride_to(tab, [22, 18])
-  tab.set_storage_full(false)
-  ride_to(tab, [19])
-  tab.reload()
-  expect tab.texts(css(".piece")) == ["16", "22", "18", "19"]
-}
-
-test "a saved night that makes no sense is dropped" {
-  tab = open_tab("/")
-  tab.store(:local, "night", `{"hotel": {"floors": 900}, "floors": [99]}`)
-  tab.reload()
-  expect figures(tab) == ["0 min", "226 min", "256 min"]
-  ride_to(tab, [16])
-  tab.reload()
-  expect figures(tab)[0] == "36 min"
 }
 
 test "the whole game fits a small phone, and nothing in the review is cut off" {

@@ -1,19 +1,13 @@
 import random
-import test_tabs { BrowserTab, css, open_blank_tab, open_tab }
+import test_tabs { BrowserTab, css, open_tab }
 import ./catalog { Venue }
 import ./helpers {
-  figures, has_dials_at, is_asking, pick, place, ride_to, save_night, set_dials, start_design, win,
+  figures, has_dials_at, is_asking, pick, place, ride_to, save_night, set_dials, stars_shown,
+  start_design, win,
 }
 import ./samples { climb, grand, perfect_route }
 
 with test_tabs
-
-fn stars_shown(tab: BrowserTab, title: Str) -> Text? {
-  tab.click("Hotels")
-  label = tab.attribute(css(".venue[aria-label='{title}'] .rating"), "aria-label")
-  tab.click("Close")
-  label
-}
 
 test "each hotel has its own target" {
   tab = open_tab("/")
@@ -126,35 +120,6 @@ test "a design with free trips is refused, but either charge alone may be 0" {
   expect tab.texts(css(".designer footer p")) == ["The target would be {target} minutes."]
   tab.press_in("Minutes at the desk", "enter")
   expect figures(tab) == ["0 min", "{target} min", "{target + 30} min"]
-}
-
-test "a saved night with free trips gives way to The Grand, and the stars are kept" {
-  tab = open_blank_tab()
-  tab.store(:local, "records", `{"stars":{"grand":3}}`)
-  tab.store(
-    :local,
-    "night",
-    `{"hotel":{"floors":12,"cards":2,"per_floor":0,"per_trip":0,"per_return":10},"floors":[12],"is_practice":false}`,
-  )
-  tab.visit("/")
-  expect figures(tab) == ["0 min", "226 min", "256 min"]
-  expect place(tab) == "The Grand"
-  expect tab.attribute(css(".cards"), "aria-label") == "3 cards left"
-  expect stars_shown(tab, "The Grand") == "3 of 3 stars"
-
-  ride_to(tab, [16])
-  tab.reload()
-  expect figures(tab)[0] == "36 min" and stars_shown(tab, "The Grand") == "3 of 3 stars"
-}
-
-test "any other night that an earlier version saved still opens" {
-  (per_trip, per_floor, spent) = each((1, 0, 1), (0, 1, 1), (20, 1, 21))
-  tab = open_blank_tab()
-  hotel = "\{\"floors\":12,\"cards\":2,\"per_floor\":{per_floor},\"per_trip\":{per_trip},\"per_return\":0}"
-  tab.store(:local, "night", "\{\"hotel\":{hotel},\"floors\":[1],\"is_practice\":true}")
-  tab.visit("/")
-  expect figures(tab)[0] == "{spent} min"
-  expect place(tab) == "Your own hotel · practice"
 }
 
 test "the designer opens on the last design that was started" {

@@ -1,7 +1,7 @@
 // The steps and questions that page tests share.
 import clock { FakeClock }
 import json
-import test_tabs { BoundingBox, BrowserTab, css, wait }
+import test_tabs { BoundingBox, BrowserTab, css, open_tab, wait }
 import time
 import ./daily { Day }
 import ./hotel { Hotel }
@@ -151,11 +151,26 @@ pub fn logged(tab: BrowserTab, days: Int = 1) -> List<Text> {
   shown
 }
 
-pub const no_hint = "No hint was given, because this device can't save. Your night still counts."
-
 pub fn is_inside(inner: BoundingBox, outer: BoundingBox) -> Bool {
   inner.x >= outer.x - 0.5
     and inner.y >= outer.y - 0.5
     and inner.x + inner.width <= outer.x + outer.width + 0.5
     and inner.y + inner.height <= outer.y + outer.height + 0.5
+}
+
+pub fn open_tonight() -> BrowserTab {
+  tab = open_tab("/")
+  pick(tab, "Tonight's hotel")
+  tab
+}
+
+// Whether a question says that today's shift is at stake.
+pub fn is_warning(tab: BrowserTab) -> Bool { tab.screen().contains("Tonight's try will be lost") }
+
+// What a screen reader hears of a hotel's stars in the directory.
+pub fn stars_shown(tab: BrowserTab, title: Str) -> Text? {
+  tab.click("Hotels")
+  label = tab.attribute(css(".venue[aria-label='{title}'] .rating"), "aria-label")
+  tab.click("Close")
+  label
 }

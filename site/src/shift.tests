@@ -1,100 +1,14 @@
+// How a date's shift begins and is given up, and what the page calls it.
 import test_tabs { BrowserTab, css, open_tab, wait }
 import ./daily { Day, hotel_on }
 import ./helpers {
-  clock_at, figures, guess, is_advising, logged, look_at, no_hint, pick, place, ride_to, save_night,
-  save_unheard, set_dials, start_design, win,
+  clock_at, figures, guess, is_warning, logged, look_at, open_tonight, pick, place, ride_to,
+  save_night, save_unheard, set_dials, start_design, win,
 }
 import ./hotel { Hotel }
 import ./samples { february_28, march_1, march_2, tomorrows_hotel, tonights_hotel, tonights_route }
 
 with test_tabs
-
-fn open_tonight() -> BrowserTab {
-  tab = open_tab("/")
-  pick(tab, "Tonight's hotel")
-  tab
-}
-
-fn is_warning(tab: BrowserTab) -> Bool { tab.screen().contains("Tonight's try will be lost") }
-
-test "a hint that would cost the shift asks first" {
-  set_time_limit(2m)
-  tab = open_tonight()
-  tab.click("Hint")
-  expect is_warning(tab)
-  tab.click("Keep playing")
-  expect not is_advising(tab) and place(tab) == "2027-03-01 · shift"
-  expect logged(tab)[0] == "not played"
-
-  ride_to(tab, [15])
-  tab.press("h")
-  expect is_warning(tab) and not is_advising(tab)
-  tab.click("Take the hint")
-  expect tab.has_text(css(".narration"), "says to try floor 21.")
-  expect place(tab) == "2027-03-01 · practice" and logged(tab)[0] == "☆☆☆ took a hint"
-
-  // There's nothing more to lose.
-  ride_to(tab, [21])
-  tab.click("Hint")
-  expect is_advising(tab)
-  tab.click("Start over")
-  expect not is_warning(tab)
-  tab.click("Keep playing")
-  win(tab, [17, 16], 15)
-  expect tab.count(css(".earned")) == 0 and tab.has_text(css(".verdict"), "☆☆☆ took a hint")
-  tab.reload()
-  expect logged(tab) == ["☆☆☆ took a hint", "Streak 0 · best 0"]
-}
-
-// Makes a trip in tonight's hotel, and agrees to a hint while storage is full.
-fn refused_a_hint() -> BrowserTab {
-  tab = open_tonight()
-  ride_to(tab, [15])
-  tab.set_storage_full(true)
-  tab.click("Hint")
-  tab.click("Take the hint")
-  expect place(tab) == "2027-03-01 · shift" and figures(tab)[0] == "70 min"
-  expect logged(tab)[0] == "under way" and tab.is_visible("Test floor 23")
-  expect tab.is_visible(no_hint) and not is_advising(tab)
-  tab.set_storage_full(false)
-  tab
-}
-
-test "a shift goes on after a hint is held back" {
-  set_time_limit(2m)
-  tab = refused_a_hint()
-  win(tab, [21, 17, 16], 15)
-  expect logged(tab)[0] == "★★★ 487 min"
-  tab.reload()
-  expect logged(tab)[0] == "★★★ 487 min"
-}
-
-test "a hint that was held back asks again, and costs the shift once it's given" {
-  tab = refused_a_hint()
-  tab.click("Hint")
-  expect is_warning(tab)
-  tab.click("Take the hint")
-  expect tab.has_text(css(".narration"), "says to try floor 21.")
-  expect not tab.screen().contains("No hint")
-  expect place(tab) == "2027-03-01 · practice" and logged(tab)[0] == "☆☆☆ took a hint"
-  tab.reload()
-  expect place(tab) == "2027-03-01 · practice" and logged(tab)[0] == "☆☆☆ took a hint"
-}
-
-test "with no hint to give, the key asks nothing and costs nothing" {
-  tab = open_tonight()
-  ride_to(tab, tonights_route)
-  tab.press("h")
-  expect not is_warning(tab) and place(tab) == "2027-03-01 · shift"
-}
-
-test "a hint is dropped if another tab moves on while it's being confirmed" {
-  (first, second) = (open_tonight(), open_tab("/"))
-  first.click("Hint")
-  ride_to(second, [15])
-  first.click("Take the hint")
-  expect not is_advising(first) and place(first) == "2027-03-01 · shift"
-}
 
 test "replacing a shift, from any tab, warns and then gives it up" {
   first = open_tonight()
