@@ -4,8 +4,10 @@ import json
 import test_tabs { BoundingBox, BrowserTab, css, open_tab, wait }
 import time
 import ./daily { Day }
-import ./hotel { Hotel }
+import ./hotel { Floor, Hotel }
 import ./logbook { Logbook }
+import ./night { replay }
+import ./plan { Plan }
 
 // Tests each floor in turn, and waits for the elevator.
 pub fn ride_to(tab: BrowserTab, floors: [Int]) {
@@ -173,4 +175,25 @@ pub fn stars_shown(tab: BrowserTab, title: Str) -> Text? {
   label = tab.attribute(css(".venue[aria-label='{title}'] .rating"), "aria-label")
   tab.click("Close")
   label
+}
+
+// A night that takes 244 minutes, to find that the limit is 12.
+pub fn slow_night() -> BrowserTab {
+  tab = open_tab("/")
+  tab.resize(1280, 800)
+  ride_to(tab, [10, 20, 14, 11, 12, 13])
+  expect tab.count(css(".tree")) == 0
+  tab.click("Name floor 12 as the limit")
+  tab
+}
+
+// If the route doesn't end the night, the lowest limit that's left is named.
+pub fn save_finished_night(tab: BrowserTab, hotel: Hotel, route: [Int]) {
+  played = replay(Frozen.of(Plan(hotel)), route.map(floor => Floor(floor)))
+  save_night(tab, hotel, route, named: played.position.lowest)
+}
+
+// One column of the review's log of trips.
+pub fn log_column(tab: BrowserTab, field: Str) -> List<Text> {
+  tab.texts(css(".trip-log [data-field='{field}']"))
 }

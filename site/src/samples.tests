@@ -74,3 +74,14 @@ pub fn drawn_night(edit rng: random.Rng) -> Night {
 
   played
 }
+
+// The hotels and routes of some such nights.
+pub fn drawn_routes(seed: Int, count: Int) -> List<(Hotel, List<Int>)> {
+  var rng = random.new(seed), routes = List<(Hotel, List<Int>)>()
+  for _ in 0..count {
+    played = drawn_night(edit rng)
+    routes.push((played.plan.hotel, played.trips.map(trip => Int(trip.floor))))
+  }
+
+  routes
+}

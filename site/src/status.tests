@@ -1,8 +1,7 @@
-import random
 import test_tabs { BoundingBox, css, open_tab }
 import ./helpers { figures, is_inside, save_night }
 import ./hotel { Hotel }
-import ./samples { climb, drawn_night, grand, perfect_route, slowest_hotel }
+import ./samples { climb, drawn_routes, grand, perfect_route, slowest_hotel }
 
 with test_tabs
 
@@ -27,11 +26,7 @@ test "in any night, a piece shows its whole number with space around it, or has 
   ]
   for last in [5, 15, 28] { nights.push((grand, [30, 29, 1, 2, 3, last])) }
 
-  var rng = random.new(width)
-  for _ in 0..12 {
-    played = drawn_night(edit rng)
-    nights.push((played.plan.hotel, played.trips.map(trip => Int(trip.floor))))
-  }
+  nights.append(drawn_routes(width, 12))
 
   tab = open_tab("/")
   tab.resize(width, 800)

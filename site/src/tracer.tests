@@ -1,12 +1,64 @@
 import random
 import test_tabs { BrowserTab, css, open_blank_tab, open_tab, wait }
-import ./helpers { look_at, save_night, trace_limit, traced, win }
+import ./helpers { is_inside, look_at, ride_to, save_night, slow_night, trace_limit, traced, win }
 import ./hotel { Hotel }
-import ./samples { grand, perfect_route, small_hotel }
+import ./samples { grand, perfect_route, slowest_hotel, small_hotel }
 
 with test_tabs
 
 fn row(limit: Int) -> Text { css(".leaf[data-limit='{limit}']") }
+
+test "any limit's route can be traced" {
+  tab = slow_night()
+  expect tab.texts(css(".leaf.traced .limit")) == ["limit 12"]
+  trace_limit(tab, 16)
+  expect tab.texts(css(".steps li")) == ["16 ✓", "22 ✕", "18 ✕", "17 ✕", "224 min"]
+  expect tab.texts(css(".fork.traced")) == ["16", "17", "18", "22"]
+  tab.click(css(".leaf[data-limit='20']"))
+  expect tab.texts(css(".steps li")).last() == "226 min"
+}
+
+test "the tree stays still while routes of different lengths are traced" {
+  tab = open_tab("/")
+  tab.click("Hotels")
+  tab.type("Cards", "1")
+  tab.click("Start this night")
+  ride_to(tab, [9])
+  short = tab.bounding_box(css(".tracer")).height
+  trace_limit(tab, 30)
+  expect tab.count(css(".steps li")) == 31 and tab.bounding_box(css(".tracer")).height == short
+}
+
+// Whether the traced route's total is whole, without scrolling the route or the page sideways.
+fn shows_total(tab: BrowserTab, total: Str) -> Bool {
+  is_inside(tab.bounding_box(css(".steps li", text: total)), tab.bounding_box(css(".steps")))
+    and not tab.overflows_horizontally(css("html, .steps li"))
+}
+
+test "a phone shows the total of a perfect night's route" {
+  tab = open_tab("/")
+  tab.resize(390, 800)
+  save_night(tab, grand, perfect_route, named: 20)
+  expect shows_total(tab, "226 min")
+}
+
+test "however long the traced route is, its total is in view and the tree stays still" {
+  set_time_limit(3m)
+  width = each(320, 390, 700, 1001, 1366)
+  tab = open_tab("/")
+  tab.resize(width, 800)
+  save_night(tab, slowest_hotel(40, 1), [1, 2, 9])
+  below_heading = tab.bounding_box(css(".tree")).y - tab.bounding_box(css(".strategy h2")).y
+  for limit in [0, 1, 2, 3, 4, 5, 6, 8, 12, 20, 39, 40] {
+    trace_limit(tab, limit)
+
+    // The card climbs a floor at a time, and is carried down unless it survives on the roof.
+    total = if limit == 40 { 63 * 40 } else { 66 * (limit + 1) + 60 }
+    expect shows_total(tab, "{total} min")
+    expect tab.bounding_box(css(".tree")).y - tab.bounding_box(css(".strategy h2")).y
+      == below_heading
+  }
+}
 
 test "a limit that's picked stays traced as the mouse crosses the tree" {
   set_time_limit(2m)
