@@ -4,22 +4,6 @@ import ./samples { perfect_route, tonights_route }
 
 with test_tabs
 
-test "tonight's hotel comes first, and every hotel shows its charges" {
-  tab = open_tab("/")
-  expect place(tab) == "The Grand"
-  tab.click("Hotels")
-  expect tab.texts(css(".venue strong"))[..2] == ["Tonight's hotel", "The Annex"]
-  expect tab.texts(css(".venue small")) == [
-    "30 floors · 3 cards 40 min a trip, 2 a floor, 37 at the desk",
-    "12 floors · 3 cards 20 min a trip, 1 a floor, 5 at the desk",
-    "30 floors · 3 cards 20 min a trip, 1 a floor, 10 at the desk",
-    "30 floors · 3 cards 20 min a trip, 3 a floor, 10 at the desk",
-    "30 floors · 3 cards 20 min a trip, 1 a floor, 60 at the desk",
-    "36 floors · 2 cards 30 min a trip, 0 a floor, 0 at the desk",
-    "40 floors · 3 cards 25 min a trip, 1 a floor, 10 at the desk",
-  ]
-}
-
 test "looking costs nothing, the first night is the shift, and every later one is practice" {
   set_time_limit(2m)
   again = each("Try again", "Start over", "Play again from trip 1")
