@@ -230,7 +230,7 @@ test "the review's tree follows the player on a tie, and the designer's doesn't"
   expect tab.screen() == review and first_floor(tab, within: ".review") == "4"
 }
 
-test "a row that comes under a resting pointer isn't traced, but one that's touched is" {
+test "adding floors moves the rows but keeps the traced limit, and a tap picks another" {
   tab = open_tab("/")
   look_at(tab, small_hotel)
   tab.click(css(".leaf[data-limit='7']"))
@@ -367,7 +367,7 @@ test "midnight takes the new date's tree away, and a shift keeps its own back un
   expect first_floor(tab) == "15"
 }
 
-test "the rules mention the button" {
+test "the rules mention “Show the best strategy”" {
   tab = open_tab("/")
   tab.click("Rules")
   expect tab.has_text(css(".help"), "“Show the best strategy” draws the tree for any hotel")

@@ -29,7 +29,7 @@ test "following the hints meets the target, but earns no stars" {
   expect tab.count(css(".rating")) == 6 and tab.count(css(".earned")) == 0
 }
 
-test "a hint says so when the night can't be saved" {
+test "a hint says so when even perfect play would be too late" {
   tab = open_tab("/")
   ride_to(tab, [30])
   tab.click("Hint")

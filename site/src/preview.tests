@@ -11,7 +11,7 @@ fn best_for(hotel: Hotel) -> List<Path> {
   preview_for(hotel, Journal(hotel), none)?.best else panic("no shift is at stake")
 }
 
-test "each limit takes the minutes that the ticket gives" {
+test "a small hotel's preview gives the minutes of the best route to each limit" {
   best = best_for(small_hotel)
   expect best.map(path => path.minutes) == [40, 52, 64, 56, 64, 76, 65, 51, 63, 75, 60]
 }

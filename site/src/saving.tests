@@ -134,7 +134,7 @@ test "a saved night with free trips gives way to The Grand, and the stars are ke
   expect figures(tab)[0] == "36 min" and stars_shown(tab, "The Grand") == "3 of 3 stars"
 }
 
-test "any other night that an earlier version saved still opens" {
+test "a night that an earlier version saved opens, so long as its trips cost time" {
   (per_trip, per_floor, spent) = each((1, 0, 1), (0, 1, 1), (20, 1, 21))
   tab = open_blank_tab()
   hotel = "\{\"floors\":12,\"cards\":2,\"per_floor\":{per_floor},\"per_trip\":{per_trip},\"per_return\":0}"

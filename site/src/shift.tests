@@ -71,7 +71,7 @@ test "a design equal to today's hotel is that hotel" {
   expect logged(tab)[0] == score
 }
 
-test "a design that's only looked at before its date can be that date's shift"
+test "a design that's started before its date, with no move made, can be that date's shift"
     with Clock = clock_at("2027-03-01T23:55:00Z") {
   tab = open_tab("/")
   start_design(tab, tomorrows_hotel)
@@ -175,7 +175,7 @@ test "a shift is called tonight's just when its date is today, and otherwise by 
   }
 }
 
-test "today's shift keeps its words" {
+test "both questions about today's shift call it tonight's try" {
   tab = open_tonight()
   ride_to(tab, [15])
   expect declined(tab, "Hint")

@@ -4,7 +4,7 @@ import ./samples { perfect_route, tonights_route }
 
 with test_tabs
 
-test "looking costs nothing, the first night is the shift, and every later one is practice" {
+test "opening tonight's hotel is free, its first night is the shift, and the rest are practice" {
   set_time_limit(2m)
   again = each("Try again", "Start over", "Play again from trip 1")
   tab = open_tab("/")
@@ -64,7 +64,7 @@ test "a night whose first move comes after midnight is practice" {
   expect logged(tab, days: 2) == ["not played", "not played", "Streak 0 · best 0"]
 }
 
-test "before 2027 there's no hotel for tonight, and the rest works as before"
+test "before 2027 there's no hotel for tonight, and the six hotels still give stars"
     with Clock = clock_at("2026-12-31T20:00:00Z") {
   set_time_limit(2m)
   tab = open_tab("/")
