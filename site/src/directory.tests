@@ -1,5 +1,5 @@
-import test_tabs { css, open_tab }
-import ./helpers { figures, pick, place }
+import test_tabs { BrowserTab, css, open_tab }
+import ./helpers { figures, pick, place, ride_to }
 
 with test_tabs
 
@@ -35,4 +35,34 @@ test "each hotel has its own target" {
     expect figures(tab) == ["0 min", "{target} min", "{target + 30} min"]
     expect place(tab) == title
   }
+}
+
+// What tonight's hotel says of the one try, and then what the logbook says of today.
+fn tonight_stands(tab: BrowserTab) -> List<Text> {
+  tab.texts(css(".tonight .blurb")) + tab.texts(css(".logbook .standing"))[..1]
+}
+
+test "tonight's hotel and the logbook follow a shift from before it begins until it's given up" {
+  set_time_limit(2m)
+  tab = open_tab("/")
+  tab.click("Hotels")
+  expect tonight_stands(tab) == ["The same for everyone, and you get one try.", "not played"]
+
+  tab.click("Tonight's hotel")
+  ride_to(tab, [15])
+  tab.click("Hotels")
+  expect tonight_stands(tab) == ["Your shift has begun.", "under way"]
+
+  tab.click("Close")
+  tab.click("Start over")
+  tab.click("Give it up")
+  tab.click("Hotels")
+  expect tonight_stands(tab) == [
+    "You've had your try, so it's practice now. There's a new hotel at midnight.",
+    "☆☆☆ gave up",
+  ]
+
+  tab.click("Copy result")
+  expect tab.copied()?.lines().first()
+    == "The Thirtieth Floor Problem, 2027-03-01: ☆☆☆ gave up, target 487"
 }

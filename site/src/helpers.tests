@@ -197,3 +197,8 @@ pub fn save_finished_night(tab: BrowserTab, hotel: Hotel, route: [Int]) {
 pub fn log_column(tab: BrowserTab, field: Str) -> List<Text> {
   tab.texts(css(".trip-log [data-field='{field}']"))
 }
+
+// What the question that's open says will be lost.
+pub fn question(tab: BrowserTab) -> Text { tab.texts(css(".confirm p"))[0] }
+
+pub fn narration(tab: BrowserTab) -> Text { tab.texts(css(".narration")).join("\n") }

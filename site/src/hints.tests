@@ -2,8 +2,8 @@
 import random
 import test_tabs { BrowserTab, css, open_tab, wait }
 import ./helpers {
-  figures, guess, is_advising, is_warning, logged, night_text, open_tonight, pick, place, ride_to,
-  save_night, save_unheard, win,
+  figures, guess, is_advising, is_warning, logged, narration, night_text, open_tonight, pick, place,
+  ride_to, save_night, save_unheard, win,
 }
 import ./samples { grand, perfect_route, tonights_route }
 
@@ -33,9 +33,8 @@ test "a hint says so when even perfect play would be too late" {
   tab = open_tab("/")
   ride_to(tab, [30])
   tab.click("Hint")
-  expect tab.texts(css(".narration")) == [
-    "The day porter's note says to try floor 9. But even perfect play takes 332 minutes now, which is too late.",
-  ]
+  expect narration(tab)
+    == "The day porter's note says to try floor 9. But even perfect play takes 332 minutes now, which is too late."
 
   expect place(tab) == "The Grand · practice"
   tab.click("Start over")
@@ -90,6 +89,43 @@ test "a hint isn't left on show when another tab starts a night that counts" {
   second.click("Start over")
   expect not is_advising(first)
   expect place(first) == "The Grand" and first.is_visible("Test floor 15")
+}
+
+test "a hint stays on show when another floor is picked, but not after a reload" {
+  set_time_limit(2m)
+  tab = open_tab("/")
+  ride_to(tab, [16])
+  tab.click("Hint")
+  tab.click("One floor up")
+  expect tab.is_visible("Test floor 23")
+  expect narration(tab)
+    == "The day porter's note says to try floor 22. You can still be done in 226 minutes."
+
+  tab.reload()
+  expect narration(tab).starts_with("Card 1 survived on floor 16.") and not is_advising(tab)
+  expect place(tab) == "The Grand · practice"
+  win(tab, [22, 18, 19, 20, 21], 20)
+  expect tab.texts(css(".verdict > small"))
+    == ["This was practice. Do it without hints or going back to earn the stars."]
+}
+
+test "a hint in an earlier date's hotel asks nothing, and leaves today its try" {
+  set_time_limit(2m)
+  tab = open_tab("/")
+  pick(tab, "2027-02-28")
+  ride_to(tab, [11])
+  tab.click("Hint")
+  expect tab.count(css("dialog")) == 0 and narration(tab).contains("says to try floor 4.")
+
+  win(tab, [4, 7, 8, 9, 10], 9)
+  expect tab.texts(css(".verdict h2")) == ["A perfect night"] and figures(tab)[0] == "290 min"
+  expect tab.texts(css(".verdict > small")) == [
+    "This was practice. A dated hotel gives stars only for its one shift, played without hints.",
+  ]
+
+  tab.click("Try again")
+  expect place(tab) == "2027-02-28 · practice"
+  expect tab.texts(css(".offer")) == ["Play tonight's hotel 2027-03-01 · one try"]
 }
 
 test "a hint that would cost the shift asks first" {
@@ -171,13 +207,30 @@ test "a night earns its stars after two hints are held back" {
   expect tab.name_of(css(".venue[aria-label='The Grand'] .rating")) == "3 of 3 stars"
 }
 
+test "the page says that no hint was given until the night is given up, whatever floor is picked" {
+  tab = open_tab("/")
+  ride_to(tab, [16])
+  tab.set_storage_full(true)
+  tab.click("Hint")
+  tab.click("One floor up")
+  expect tab.is_visible("Test floor 24") and narration(tab) == no_hint
+  tab.click("Start over")
+  tab.click("Keep playing")
+  expect narration(tab) == no_hint
+
+  tab.set_storage_full(false)
+  tab.click("Start over")
+  tab.click("Give it up")
+  expect narration(tab).starts_with("Pick a floor to test.") and place(tab) == "The Grand"
+}
+
 test "a hint that's held back in a practice night doesn't say that it counts" {
   tab = open_tab("/")
   ride_to(tab, [30, 29, 5])
   tab.set_storage_full(true)
   tab.click("Play again from trip 3")
   tab.click("Hint")
-  expect tab.texts(css(".narration")) == ["No hint was given, because this device can't save."]
+  expect narration(tab) == "No hint was given, because this device can't save."
   expect place(tab) == "The Grand · practice"
 }
 

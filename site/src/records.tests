@@ -1,5 +1,5 @@
 import test_tabs { css, open_tab }
-import ./helpers { save_night, stars_shown, win }
+import ./helpers { figures, pick, save_night, stars_shown, win }
 import ./samples { grand, perfect_route }
 
 with test_tabs
@@ -53,4 +53,20 @@ test "a night that earns nothing leaves the saved stars alone, even if they can'
   tab.click("Guess 15")
   tab.click("Guess anyway")
   expect tab.stored(:local, "records") == `{"stars": "from a later version"}`
+}
+
+test "The Spire has no next hotel, and keeps two stars after a night of one" {
+  set_time_limit(2m)
+  tab = open_tab("/")
+  pick(tab, "The Spire")
+  win(tab, [16, 26, 31, 28, 27], 26)
+  expect figures(tab)[..2] == ["327 min", "312 min"]
+    and tab.texts(css(".verdict .rating")) == ["★★☆"]
+  expect tab.texts(css(".verdict button")) == ["Compare with the best strategy", "Try again"]
+
+  tab.click("Try again")
+  win(tab, [16, 27, 20, 22, 24, 23], 22)
+  expect figures(tab)[0] == "328 min" and tab.texts(css(".verdict .rating")) == ["★☆☆"]
+  tab.click("Hotels")
+  expect tab.texts(css(".venue[aria-label='The Spire'] .rating")) == ["★★☆"]
 }

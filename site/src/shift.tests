@@ -2,8 +2,8 @@
 import test_tabs { BrowserTab, css, open_tab, wait }
 import ./daily { Day, hotel_on }
 import ./helpers {
-  clock_at, figures, guess, is_warning, logged, look_at, open_tonight, pick, place, ride_to,
-  save_night, save_unheard, set_dials, start_design, win,
+  clock_at, figures, guess, is_warning, logged, look_at, open_tonight, pick, place, question,
+  ride_to, save_night, save_unheard, set_dials, start_design, win,
 }
 import ./hotel { Hotel }
 import ./samples { february_28, march_1, march_2, tomorrows_hotel, tonights_hotel, tonights_route }
@@ -107,8 +107,6 @@ test "a night that was begun before its hotel's date, and is seen on it, leaves 
   expect place(tab) == "2027-03-02 · practice" and tab.count(css(".earned")) == 0
 }
 
-fn question(tab: BrowserTab) -> Text { tab.texts(css(".confirm p"))[0] }
-
 test "after midnight, a shift is called by its date" with Clock = clock_at("2027-03-01T23:55:00Z") {
   set_time_limit(2m)
   tab = open_tonight()
@@ -182,4 +180,19 @@ test "both questions about today's shift call it tonight's try" {
     == "Tonight's try will be lost. Its result will be “took a hint”, and the night will go on as practice."
   expect declined(tab, "Start over")
     == "Tonight's try will be lost, and the result for 2027-03-01 will be “gave up”."
+}
+
+test "a question that's open over midnight keeps its words, and costs only its own date"
+    with Clock = clock_at("2027-03-01T23:55:00Z") {
+  set_time_limit(2m)
+  tab = open_tonight()
+  ride_to(tab, [15])
+  tab.click("Start over")
+  wait(10m)
+  expect question(tab)
+    == "Tonight's try will be lost, and the result for 2027-03-01 will be “gave up”."
+  tab.click("Give it up")
+  expect place(tab) == "2027-03-01 · practice"
+  expect logged(tab, days: 2)[..2] == ["not played", "☆☆☆ gave up"]
+  expect tab.texts(css(".offer")) == ["Play tonight's hotel 2027-03-02 · one try"]
 }

@@ -1,5 +1,5 @@
 import test_tabs { BrowserTab, css, open_tab }
-import ./helpers { place, ride_to, save_night, stars_won, win }
+import ./helpers { place, ride_to, save_night, stars_won, start_design, traced, win }
 import ./samples { climb, perfect_route, quickest_hotel }
 
 with test_tabs
@@ -97,4 +97,19 @@ test "naming the limit with a double click doesn't also press what appears under
   save_night(tab, quickest_hotel(4, 3), [3, 2, 1])
   tab.double_click("Name the lobby as the limit")
   expect verdict(tab).first() == "A perfect night"
+}
+
+test "with one card and no trip, a guess of the top floor is refuted by the lobby" {
+  tab = open_tab("/")
+  start_design(tab, quickest_hotel(4, 1))
+  expect tab.has_text(css(".masthead"), "with 1 spare.")
+  expect tab.name_of(css(".cards")) == "1 card left"
+
+  tab.type("Floor", "4")
+  tab.click("Guess 4")
+  tab.click("Guess anyway")
+  expect verdict(tab)[1]
+    == "You named floor 4, but your tests allowed anything from 0 to 4. So the hotel says it's the lobby."
+  expect traced(tab) == ["limit 0", "1 ✕", "1 min"]
+    and tab.texts(css(".legend li")).has("Your route")
 }
