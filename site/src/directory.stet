@@ -59,14 +59,11 @@ view Tonight(day: Day, current: Hotel, on.pick) {
     <strong>"Tonight's hotel"</strong>
     <span>"{daily.date_of(day)}"</span>
     <span class="blurb">
-      if session.journal.has_try(day) {
-        "The same for everyone, and you get one try."
-      } else if session.journal.logbook.score_on(day) is not none {
-        "You've had your try, so it's practice now. There's a new hotel at midnight."
-      } else if session.journal.shift == day {
-        "Your shift has begun."
-      } else {
-        "It's only practice, since a night that you began here earlier was still open today."
+      match session.journal.standing(day) {
+        :untried => "The same for everyone, and you get one try."
+        :under_way => "Your shift has begun."
+        :over(_) => "You've had your try, so it's practice now. There's a new hotel at midnight."
+        :spoiled => "It's only practice, since a night that you began here earlier was still open today."
       }
     </span>
     <Particulars hotel={daily.hotel_on(day)}/>
@@ -178,7 +175,7 @@ view BestStrategy(plan: Frozen<Plan>, edit traced: Floor) {
   <section class="preview" aria-label="The best strategy for this design">
     if @shown is some(shown) {
       <Tracer night={shown.night} best={shown.best} traced={edit @traced} is_played={false}/>
-    } else if session.other_days_shift is some(day) and daily.hotel_on(day) == plan.hotel {
+    } else if session.journal.stake_in(plan.hotel, today.day) is some(:other_date(day)) {
       <p role="status">
         "This is the hotel of your shift for {daily.date_of(day)}, so its best strategy is held back "
         "until that shift is over."

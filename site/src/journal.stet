@@ -38,7 +38,7 @@ pub fn Journal.day(self, today: Day?) -> Day? {
   if today is some(day) and hotel_on(day) == @moves().hotel { today } else { @opened_as }
 }
 
-pub fn Journal.has_had_shift(self, day: Day) -> Bool {
+fn Journal.has_had_shift(self, day: Day) -> Bool {
   @shift == day or @logbook.score_on(day) is not none
 }
 
@@ -50,10 +50,29 @@ pub fn Journal.has_try(self, today: Day) -> Bool {
   not @has_had_shift(today) and not @spoiled.has(today) and not gives_away(@moves(), today)
 }
 
-// Whether a shift in this hotel is under way, or could still begin today.
-pub fn Journal.is_at_stake(self, hotel: Hotel, today: Day?) -> Bool {
-  (today is some(day) and hotel_on(day) == hotel and @has_try(day))
-    or (@shift is some(begun) and hotel_on(begun) == hotel and @is_shift_under_way())
+// A date is `spoiled` if it has no try though it has had no shift.
+pub type Standing = untried | under_way | over(Score) | spoiled
+
+pub fn Journal.standing(self, day: Day) -> Standing {
+  if @logbook.score_on(day) is some(score) { return :over(score) }
+  if @shift == day { return :under_way }
+  if @has_try(day) { :untried } else { :spoiled }
+}
+
+// A shift that has no result yet. The page calls it tonight's only while its date is today.
+pub type Stake = tonight(Day) | other_date(Day)
+
+// The shift in this hotel that's under way, or that could still begin today.
+pub fn Journal.stake_in(self, hotel: Hotel, today: Day?) -> Stake? {
+  claim if result is some(:tonight(day)) { today == day and hotel_on(day) == hotel }
+  claim if result is some(:other_date(day)) { today != day and @shift == day }
+
+  if @shift is some(day) and hotel_on(day) == hotel and @is_shift_under_way() {
+    return if today == day { Stake.tonight(day) } else { Stake.other_date(day) }
+  }
+
+  day = try today
+  if hotel_on(day) == hotel and @has_try(day) { Stake.tonight(day) } else { none }
 }
 
 // Whether a night has an answer, a hint or a review to show for a date's hotel.
@@ -143,8 +162,9 @@ pub fn Journal.accept(edit self, seen: Journal, next: Moves, opened_as: Day?, to
   // Once a date's hotel isn't at stake, and its tree may have been seen, no move that day brings
   // that date a result.
   claim every day: Day {
-    if not was.is_at_stake(hotel_on(day), today) {
-      not @is_at_stake(hotel_on(day), today) and @logbook.score_on(day) == was.logbook.score_on(day)
+    if was.stake_in(hotel_on(day), today) is none {
+      @stake_in(hotel_on(day), today) is none
+        and @logbook.score_on(day) == was.logbook.score_on(day)
     }
   }
 

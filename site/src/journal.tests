@@ -111,8 +111,9 @@ test "the shifts and results are those that a diary of every night gives" (steps
       expect (journal.shift == day) == (shift_of(diary, day) == current)
       is_untouched = not diary.any(it => it.day == day and it.moves.hotel == hotel_on(day))
       is_unfinished = shift_of(diary, day) == current and result_of(diary, day, current) is none
-      expect journal.is_at_stake(hotel_on(day), today)
-        == ((day == today and is_untouched) or is_unfinished)
+      is_at_stake = (day == today and is_untouched) or is_unfinished
+      stake: Stake = if day == today { :tonight(day) } else { :other_date(day) }
+      expect journal.stake_in(hotel_on(day), today) == if is_at_stake { some(stake) } else { none }
     }
   }
 

@@ -40,7 +40,7 @@ pub fn preview_of(plan: Frozen<Plan>, journal: Journal, today: Day?) -> Preview?
   claim never panics
   claim terminates
 
-  if journal.is_at_stake(plan.hotel, today) { return none }
+  if journal.stake_in(plan.hotel, today) is not none { return none }
   night = Night(plan)
   proof paths.a_path_takes_the_target(night)
   Preview { night, best: paths.best_paths(night) }

@@ -18,13 +18,7 @@ const columns: List<Column> = [
 ]
 
 fn entry_for(day: Day) -> Entry {
-  standing: Text = match session.journal.logbook.score_on(day) {
-    some(score) => words.score(score)
-    none if session.journal.shift == day => "under way"
-    none => "not played"
-  }
-
-  Entry { day, standing }
+  Entry { day, standing: words.standing(session.journal.standing(day)) }
 }
 
 pub view LastWeek(latest: Day, on.pick: Day) {
@@ -46,15 +40,19 @@ pub view LastWeek(latest: Day, on.pick: Day) {
 }
 
 view Standing(day: Day) {
-  score = session.journal.logbook.score_on(day)
+  standing = session.journal.standing(day)
 
-  <span class="standing" class.won={score is some(:won(_, _))} class.muted={score is none}>
-    {entry_for(day).standing}
+  <span
+    class="standing"
+    class.won={standing is :over(:won(_, _))}
+    class.muted={standing is not :over(_)}
+  >
+    {words.standing(standing)}
   </span>
 }
 
 view Sharing(day: Day) {
-  if session.journal.logbook.score_on(day) is some(score) { <CopyButton day={day} score={score}/> }
+  if session.journal.standing(day) is :over(score) { <CopyButton day={day} score={score}/> }
 }
 
 pub view Streaks() {

@@ -5,7 +5,7 @@ import widgets/dialog
 import ./catalog { Venue }
 import ./daily { Day }
 import ./hotel { Floor, Hotel }
-import ./journal { Journal }
+import ./journal { Journal, Stake }
 import ./moves { Moves, rewound }
 import ./night { Night, replay }
 import ./plan { Plan }
@@ -32,13 +32,6 @@ pub live position = @night.position
 pub live day = @journal.day(today.day)
 pub live is_practice = @journal.is_practice(today.day)
 pub live is_over = @night.ending() is not none
-
-// The date of a shift that's under way, if that isn't today. It mustn't be called tonight's.
-pub live other_days_shift: Day? = if @journal.is_shift_under_way() and @journal.shift != today.day {
-  @journal.shift
-} else {
-  none
-}
 
 var wanted: Int? = none
 
@@ -107,19 +100,23 @@ pub action ask_for_hint() {
   skip if running
 
   if @is_riding or not @night.can_test(@position.highest) { return }
-  today.look()
   asked_about = copy @moves
-  if @day is not none and not @is_practice and not await confirm_hint() { return }
+  if stake_now() is some(stake) and not await confirm_hint(stake) { return }
 
   // Another tab may have played on while the question was open.
   if @moves == asked_about { take_hint() }
 }
 
-fn confirm_hint() -> Bool {
-  at_stake: Text = if @other_days_shift is some(day) {
-    "The try for {daily.date_of(day)}"
-  } else {
-    "Tonight's try"
+// The shift that a hint or a fresh night would cost.
+fn stake_now() -> Stake? {
+  today.look()
+  @journal.stake_in(@hotel, today.day)
+}
+
+fn confirm_hint(stake: Stake) -> Bool {
+  at_stake: Text = match stake {
+    :tonight(_) => "Tonight's try"
+    :other_date(day) => "The try for {daily.date_of(day)}"
   }
 
   await dialog.confirm(
@@ -173,7 +170,7 @@ pub fn start(next: Hotel, opened_as: Day?) -> Bool {
     var given_up: Night? = none
     if @night.is_under_way() {
       (asked_about, shift) = (copy @night, copy @journal.shift)
-      if not await confirm_giving_up() { return false }
+      if not await confirm_giving_up(stake_now()) { return false }
 
       // If another tab has brought a different night meanwhile, the question is asked again.
       is_same = @night.continues(asked_about) and @journal.shift == shift
@@ -189,14 +186,13 @@ pub fn start(next: Hotel, opened_as: Day?) -> Bool {
   true
 }
 
-fn confirm_giving_up() -> Bool {
-  today.look()
-  detail = if @other_days_shift is some(day) {
-    "The try for {daily.date_of(day)} will be lost, and its result will be “gave up”."
-  } else if @journal.is_shift_under_way() and @day is some(day) {
-    "Tonight's try will be lost, and the result for {daily.date_of(day)} will be “gave up”."
-  } else {
-    "Your trips so far will be lost, and a fresh night will start."
+fn confirm_giving_up(stake: Stake?) -> Bool {
+  detail: Text = match stake {
+    some(:tonight(day)) =>
+      "Tonight's try will be lost, and the result for {daily.date_of(day)} will be “gave up”."
+    some(:other_date(day)) =>
+      "The try for {daily.date_of(day)} will be lost, and its result will be “gave up”."
+    none => "Your trips so far will be lost, and a fresh night will start."
   }
 
   await dialog.confirm(

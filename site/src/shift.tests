@@ -99,6 +99,7 @@ test "a night that was begun before its hotel's date, and is seen on it, leaves 
   expect place(tab) == "2027-03-02 · practice" and tab.count(css(".offer")) == 0
   tab.click("Hotels")
   expect tab.has_text(css(".tonight"), "It's only practice")
+  expect tab.texts(css(".logbook .standing"))[0] == "not played"
   tab.click("The Annex")
   if peek == :answer { tab.click("Give it up") }
   tab.reload()

@@ -1,6 +1,7 @@
 // The sentences and figures that the page shows.
 import ./daily { Day }
 import ./hindsight { Lesson }
+import ./journal { Standing }
 import ./logbook { Score }
 import ./night { Night, Trip }
 import ./plan { Plan }
@@ -73,6 +74,15 @@ pub fn score(of: Score) -> Text {
   match of {
     :won(_, spent) => "{stars} {spent} min"
     :lost(reason) => "{stars} {reason.words}"
+  }
+}
+
+// What the logbook says of a date.
+pub fn standing(of: Standing) -> Text {
+  match of {
+    :untried | :spoiled => "not played"
+    :under_way => "under way"
+    :over(result) => score(result)
   }
 }
 
