@@ -33,9 +33,12 @@ pub fn Journal.new(hotel: Hotel) -> Journal {
 pub fn Journal.moves(self) -> Moves { @night.value }
 
 // The date whose hotel the night is in. It's none in the six hotels, and in the player's own.
-pub fn Journal.day(self, today: Day?) -> Day? {
+pub fn Journal.day(self, today: Day?) -> Day? { @evident_day(today) else @opened_as }
+
+// The date that the night has however it was opened: its shift's, or today's in today's hotel.
+fn Journal.evident_day(self, today: Day?) -> Day? {
   if @shift is not none { return @shift }
-  if today is some(day) and hotel_on(day) == @moves().hotel { today } else { @opened_as }
+  if today is some(day) and hotel_on(day) == @moves().hotel { today } else { none }
 }
 
 fn Journal.has_had_shift(self, day: Day) -> Bool {
@@ -171,31 +174,46 @@ pub fn Journal.accept(edit self, seen: Journal, next: Moves, opened_as: Day?, to
   claim never panics
   claim terminates
 
-  if @is_shift_under_way() and (@moves() != seen.moves() or @shift != seen.shift) { return false }
+  if @has_shift_unseen_by(seen) { return false }
   before = @moves()
   var after = before
   if not after.accept(seen.moves(), next) { return false }
 
-  if not next.goes_on_from(before) {
-    if @shift.take() is some(day) { @logbook.enter(day, :lost(:gave_up)) }
-  } else if @shift is none and @is_before_shift(today) {
-    @shift = today
-  }
-
-  if @shift is some(day) and score_after(next) is some(score) { @logbook.enter(day, score) }
+  if next.goes_on_from(before) { @begin_shift(today) } else { @give_up_shift() }
+  @score_shift(next)
   if today is some(day)
-      and not @has_had_shift(day)
-      and not @spoiled.has(day)
       and (gives_away(before, day) or gives_away(seen.moves(), day) or gives_away(next, day)) {
-    @spoiled.push(day)
+    @spoil_try(day)
   }
 
   @night = format.Flat(after)
-  if not next.has_begun() { @opened_as = opened_as }
 
   // A design that equals today's hotel keeps today's date after midnight.
-  @opened_as = @day(today)
+  @opened_as = @evident_day(today) else (if next.has_begun() { @opened_as } else { opened_as })
   true
+}
+
+fn Journal.has_shift_unseen_by(self, seen: Journal) -> Bool {
+  @is_shift_under_way() and (@moves() != seen.moves() or @shift != seen.shift)
+}
+
+// Makes the night today's shift, if it's about to have its first move and today has its try.
+fn Journal.begin_shift(edit self, today: Day?) {
+  if @shift is none and @is_before_shift(today) { @shift = today }
+}
+
+// A shift that already has a result keeps it.
+fn Journal.give_up_shift(edit self) {
+  if @shift.take() is some(day) { @logbook.enter(day, :lost(:gave_up)) }
+}
+
+fn Journal.score_shift(edit self, moves: Moves) {
+  if @shift is some(day) and score_after(moves) is some(score) { @logbook.enter(day, score) }
+}
+
+// A date whose hotel has been given away has no try, even after that night is replaced.
+fn Journal.spoil_try(edit self, day: Day) {
+  if not @has_had_shift(day) and not @spoiled.has(day) { @spoiled.push(day) }
 }
 
 fn score_after(moves: Moves) -> Score? {
