@@ -9,6 +9,7 @@ import ./directory { Directory }
 import ./help { Help }
 import ./hotel { Hotel }
 import ./keys
+import ./questions
 import ./records
 import ./review { Review }
 import ./session
@@ -58,7 +59,7 @@ claim before records.note(_, is_practice) {
 
 // A night counts as given up only once the player has been asked, and has agreed.
 claim before session.save(_, given_up) {
-  given_up is none or (session.confirm_giving_up returned true and dialog.confirm returned true)
+  given_up is none or (questions.confirm_giving_up returned true and dialog.confirm returned true)
 }
 
 type Sheet = hotels | rules

@@ -101,7 +101,7 @@ view Designer(first: Hotel, on.pick: Hotel) {
   fn set_floors(count: Height) { (@floors, @traced) = (count, min(@traced, count)) }
 
   fn toggle_strategy() {
-    today.look()
+    today.read_clock()
     (@is_shown, @traced) = (not @is_shown, 0)
     if @is_shown { Window.scroll_to("designer") }
   }
@@ -110,7 +110,7 @@ view Designer(first: Hotel, on.pick: Hotel) {
   <form
     class="designer"
     id="designer"
-    on.input={today.look()}
+    on.input={today.read_clock()}
     on.submit={if @design is some(design) { on.pick(design) }}
   >
     <h3>"Or design your own"</h3>

@@ -1,7 +1,6 @@
 // The night that's being played. Only the player's moves are saved, and the rules replay them.
 import json
 import storage
-import widgets/dialog
 import ./catalog { Venue }
 import ./daily { Day }
 import ./hotel { Floor, Hotel }
@@ -9,10 +8,10 @@ import ./journal { Journal, Stake }
 import ./moves { Moves, rewound }
 import ./night { Night, replay }
 import ./plan { Plan }
+import ./questions
 import ./records
 import ./sound
 import ./today
-import ./words
 
 // The elevator's transition in tower.css has to fit in this.
 const ride_time = 900ms
@@ -77,22 +76,15 @@ pub action name_limit() {
 
   (floor, asked_about) = (@chosen, copy @moves)
   if not @night.can_name(floor) { return }
-  if not @position.is_solved() and (@is_riding or not await confirm_guess()) { return }
+  if not @position.is_solved()
+      and (@is_riding or not await questions.confirm_guess(floor, @position)) {
+    return
+  }
 
   // Another tab may have played on while the question was open.
   if @moves != asked_about or save(asked_about.with_name(floor)) is none { return }
   if @position.is_solved() { sound.fanfare() }
   records.note(@night, asked_about.is_practice)
-}
-
-fn confirm_guess() -> Bool {
-  await dialog.confirm(
-    "Name {words.floor_name(@chosen)} as the limit?",
-    detail: "It could be anything from {words.limits(@position)}, and this hotel never lets a guess be right.",
-    accept: "Guess anyway",
-    decline: "Keep testing",
-    is_destructive: true,
-  )
 }
 
 // The player is asked first if the hint would cost them the shift.
@@ -101,32 +93,14 @@ pub action ask_for_hint() {
 
   if @is_riding or not @night.can_test(@position.highest) { return }
   asked_about = copy @moves
-  if stake_now() is some(stake) and not await confirm_hint(stake) { return }
+  if stake_now() is some(stake) and not await questions.confirm_hint(stake) { return }
 
   // Another tab may have played on while the question was open.
   if @moves == asked_about { take_hint() }
 }
 
 // The shift that a hint or a fresh night would cost.
-fn stake_now() -> Stake? {
-  today.look()
-  @journal.stake_in(@hotel, today.day)
-}
-
-fn confirm_hint(stake: Stake) -> Bool {
-  at_stake: Text = match stake {
-    :tonight(_) => "Tonight's try"
-    :other_date(day) => "The try for {daily.date_of(day)}"
-  }
-
-  await dialog.confirm(
-    "Take a hint?",
-    detail: "{at_stake} will be lost. Its result will be “took a hint”, and the night will go on as practice.",
-    accept: "Take the hint",
-    decline: "Keep playing",
-    is_destructive: true,
-  )
-}
+fn stake_now() -> Stake? { @journal.stake_in(@hotel, today.read_clock()) }
 
 fn take_hint() {
   // If there's a best floor, the night is saved as practice. Even a refusal could give it away.
@@ -170,7 +144,7 @@ pub fn start(next: Hotel, opened_as: Day?) -> Bool {
     var given_up: Night? = none
     if @night.is_under_way() {
       (asked_about, shift) = (copy @night, copy @journal.shift)
-      if not await confirm_giving_up(stake_now()) { return false }
+      if not await questions.confirm_giving_up(stake_now()) { return false }
 
       // If another tab has brought a different night meanwhile, the question is asked again.
       is_same = @night.continues(asked_about) and @journal.shift == shift
@@ -186,24 +160,6 @@ pub fn start(next: Hotel, opened_as: Day?) -> Bool {
   true
 }
 
-fn confirm_giving_up(stake: Stake?) -> Bool {
-  detail: Text = match stake {
-    some(:tonight(day)) =>
-      "Tonight's try will be lost, and the result for {daily.date_of(day)} will be “gave up”."
-    some(:other_date(day)) =>
-      "The try for {daily.date_of(day)} will be lost, and its result will be “gave up”."
-    none => "Your trips so far will be lost, and a fresh night will start."
-  }
-
-  await dialog.confirm(
-    "Give up this night?",
-    detail: detail,
-    accept: "Give it up",
-    decline: "Keep playing",
-    is_destructive: true,
-  )
-}
-
 // Practice ends only with a fresh night. Returns the journal that it replaced, or none if another
 // tab has played on unheard, and this one then shows that tab's night instead.
 fn save(next: Moves, given_up: Night? = none, opened_as: Day? = none) -> Journal? {
@@ -214,9 +170,7 @@ fn save(next: Moves, given_up: Night? = none, opened_as: Day? = none) -> Journal
     or (next.hotel == @hotel and not next.floors.is_empty())
     or (given_up is some(asked_about) and @night.continues(asked_about))
 
-  seen = copy @journal
-  today.look()
-  now = today.day
+  (seen, now) = (copy @journal, today.read_clock())
   @saved.change(it => {
     replaced = copy it
     if it.accept(seen, next, opened_as, now) { some(replaced) } else { none }
