@@ -7,11 +7,13 @@ import ./daily { Day }
 import ./designs
 import ./directory { Directory }
 import ./help { Help }
+import ./hints
 import ./hotel { Hotel }
 import ./keys
 import ./questions
 import ./records
 import ./review { Review }
+import ./saving
 import ./session
 import ./sharing { BrowserCopier, Copier }
 import ./sky { Sky }
@@ -27,38 +29,38 @@ with Copier = BrowserCopier {}
 
 // Only these may save anything, so no handler can get round the rules on practice and stars.
 claim never uses Storage.set except [
-  session.save,
-  session.hold_back,
+  saving.exchange,
+  hints.hold_back,
   records.note,
   designs.remember,
   sound.toggle,
 ]
 
 // A hint is shown only once the night has been saved as practice, and a reload wouldn't undo that.
-claim before session.advise(_) {
-  (any session.save(next) returned some(_) { next.is_practice })
-    and session.would_count_after_reload returned false
+claim before hints.advise(_) {
+  (any saving.exchange(next) returned some(_) { next.is_practice })
+    and hints.would_count_after_reload returned false
 }
 
 // Otherwise it's held back, which brings back the very journal that its save replaced.
-claim before session.hold_back(journal) {
-  (any session.save(_) returned some(replaced) { replaced == journal })
-    and session.would_count_after_reload returned true
+claim before hints.hold_back(journal) {
+  (any saving.exchange(_) returned some(replaced) { replaced == journal })
+    and hints.would_count_after_reload returned true
 }
 
 // Nothing else undoes a save.
-claim never uses session.hold_back except [session.take_hint]
+claim never uses hints.hold_back except [hints.take_hint]
 
 // No other code works out a hint, so take_hint's claim covers them all.
-claim never uses strategy.hint except [session.take_hint]
+claim never uses strategy.hint except [hints.take_hint]
 
 // The stars are told truly whether the night that was saved is practice.
 claim before records.note(_, is_practice) {
-  any session.save(next) returned some(_) { next.is_practice == is_practice }
+  any saving.exchange(next) returned some(_) { next.is_practice == is_practice }
 }
 
 // A night counts as given up only once the player has been asked, and has agreed.
-claim before session.save(_, given_up) {
+claim before saving.exchange(_, given_up) {
   given_up is none or (questions.confirm_giving_up returned true and dialog.confirm returned true)
 }
 
@@ -146,7 +148,7 @@ view Masthead(on.open: Sheet, on.pick_day: Day) {
         <Icon name={if sound.is_on { icons.volume_2 } else { icons.volume_x }}/>"Sound"
       </button>
     </div>
-    if today.day is some(day) and session.journal.has_try(day) {
+    if today.day is some(day) and saving.journal.has_try(day) {
       <div class="offer">
         <button class="small" on.click={on.pick_day(day)}>
           <Icon name={icons.moon_star}/>"Play tonight's hotel"
@@ -159,15 +161,15 @@ view Masthead(on.open: Sheet, on.pick_day: Day) {
 
 view Narration() {
   <p class="narration" role="status">
-    if session.is_hint_held_back {
+    if hints.latest is some(:held_back) {
       "No hint was given, because this device can't save."
       if not session.is_practice { " Your night still counts." }
-    } else if session.advice is some(floor) {
+    } else if hints.latest is some(:given(floor)) {
       {words.advice(session.night, floor)}
     } else {
       if session.night.trips.last() is some(trip) {
         <strong class={trip.outcome.name}>"{words.trip_report(trip)} "</strong>
-      } else if session.journal.is_before_shift(today.day) {
+      } else if saving.journal.is_before_shift(today.day) {
         <strong class="one-try">"You get one try. Your first move begins it. "</strong>
       } else {
         <strong>"Pick a floor to test. "</strong>

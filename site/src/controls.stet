@@ -1,5 +1,6 @@
 // Where the player picks a floor, sees what it could cost, and rides there.
 import icons { Icon }
+import ./hints
 import ./night { Trip }
 import ./session
 import ./words
@@ -37,7 +38,7 @@ view Moves() {
     <button
       data-tip="Shows the best floor. The night then earns no stars."
       disabled={session.is_riding}
-      on.click={session.ask_for_hint()}
+      on.click={hints.ask()}
     >
       "Hint"
     </button>

@@ -9,6 +9,7 @@ import ./plan { Plan }
 import ./preview { preview_of }
 import ./records
 import ./results { LastWeek, Streaks }
+import ./saving
 import ./session
 import ./stars { Stars }
 import ./today
@@ -59,7 +60,7 @@ view Tonight(day: Day, current: Hotel, on.pick) {
     <strong>"Tonight's hotel"</strong>
     <span>"{daily.date_of(day)}"</span>
     <span class="blurb">
-      match session.journal.standing(day) {
+      match saving.journal.standing(day) {
         :untried => "The same for everyone, and you get one try."
         :under_way => "Your shift has begun."
         :over(_) => "You've had your try, so it's practice now. There's a new hotel at midnight."
@@ -170,12 +171,12 @@ view Designer(first: Hotel, on.pick: Hotel) {
 }
 
 view BestStrategy(plan: Frozen<Plan>, edit traced: Floor) {
-  live shown = preview_of(plan, session.journal, today.day)
+  live shown = preview_of(plan, saving.journal, today.day)
 
   <section class="preview" aria-label="The best strategy for this design">
     if @shown is some(shown) {
       <Tracer night={shown.night} best={shown.best} traced={edit @traced} is_played={false}/>
-    } else if session.journal.stake_in(plan.hotel, today.day) is some(:other_date(day)) {
+    } else if saving.journal.stake_in(plan.hotel, today.day) is some(:other_date(day)) {
       <p role="status">
         "This is the hotel of your shift for {daily.date_of(day)}, so its best strategy is held back "
         "until that shift is over."

@@ -1,4 +1,3 @@
-// Hints, what they cost, and when they're held back.
 import random
 import test_tabs { BrowserTab, css, open_tab, wait }
 import ./helpers {

@@ -1,5 +1,6 @@
 // The keyboard's shortcuts.
 import widgets/shortcuts { Command }
+import ./hints
 import ./session
 
 pub type Shortcut = up | down | ride | name | hint
@@ -27,6 +28,6 @@ pub fn press(event: KeyEvent) {
     :down => session.choose(session.chosen - 1)
     :ride => session.ride()
     :name => session.name_limit()
-    :hint => session.ask_for_hint()
+    :hint => hints.ask()
   }
 }

@@ -2,6 +2,7 @@
 import fields
 import extra/data_table { Column }
 import ./daily { Day }
+import ./saving
 import ./session
 import ./sharing { CopyButton }
 import ./today
@@ -18,7 +19,7 @@ const columns: List<Column> = [
 ]
 
 fn entry_for(day: Day) -> Entry {
-  Entry { day, standing: words.standing(session.journal.standing(day)) }
+  Entry { day, standing: words.standing(saving.journal.standing(day)) }
 }
 
 pub view LastWeek(latest: Day, on.pick: Day) {
@@ -40,7 +41,7 @@ pub view LastWeek(latest: Day, on.pick: Day) {
 }
 
 view Standing(day: Day) {
-  standing = session.journal.standing(day)
+  standing = saving.journal.standing(day)
 
   <span
     class="standing"
@@ -52,11 +53,11 @@ view Standing(day: Day) {
 }
 
 view Sharing(day: Day) {
-  if session.journal.standing(day) is :over(score) { <CopyButton day={day} score={score}/> }
+  if saving.journal.standing(day) is :over(score) { <CopyButton day={day} score={score}/> }
 }
 
 pub view Streaks() {
-  logbook = session.journal.logbook
+  logbook = saving.journal.logbook
   streak = if today.day is some(day) { logbook.streak(day) } else { 0 }
 
   <p class="streaks">"Streak {streak} · best {logbook.best_streak()}"</p>

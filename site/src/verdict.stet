@@ -5,6 +5,7 @@ import ./hotel { Hotel }
 import ./night { Ending, Night }
 import ./rating
 import ./results { ShiftResult }
+import ./saving
 import ./session
 import ./stars { Stars }
 import ./words
@@ -27,7 +28,7 @@ pub view Verdict(night: Night, ending: Ending) {
         }
       </small>
     }
-    if session.journal.shift is some(day) { <ShiftResult day={day}/> }
+    if saving.journal.shift is some(day) { <ShiftResult day={day}/> }
     <div class="row">
       <button class="primary" on.click={show_review()}>"Compare with the best strategy"</button>
       <button on.click={begin(night.plan.hotel, session.day)}>"Try again"</button>
