@@ -1,9 +1,9 @@
 .directory { width: min(46rem, 100vw - 1.5rem); max-width: none }
 header { display: flex; flex-wrap: nowrap; align-items: center; justify-content: space-between; gap: 1rem }
 h2 { color: var(--brass); font-size: 1.6rem }
-h3 { grid-column: 1 / -1; font-size: 1.25rem }
+h3 { font-size: 1.25rem }
 
-.venues, .designer {
+.venues {
   display: grid;
   grid-template-columns: repeat(auto-fill, minmax(12.5rem, 1fr));
   gap: 0.7rem;
@@ -34,29 +34,3 @@ h3 { grid-column: 1 / -1; font-size: 1.25rem }
 .venue small span { white-space: nowrap }
 
 .logbook-title { margin: 1rem 0 0 }
-
-.designer { max-width: none; column-gap: 1.5rem; scroll-margin-top: 1rem }
-.dial { display: grid; grid-template-columns: 1fr auto }
-.dial input { grid-column: 1 / -1; width: 100% }
-footer { grid-column: 1 / -1; display: flex; flex-wrap: wrap; align-items: center; justify-content: space-between }
-footer p { flex: 1 1 15rem; margin: 0 }
-
-/* This keeps its height as the tree shrinks or goes, or a slider would slip from under the pointer. */
-.preview-room { min-height: min(100dvh - 16rem, 66rem) }
-
-.preview {
-  display: grid;
-  grid-template-columns: minmax(0, 1fr);
-  gap: 0.6rem;
-  margin-top: 1rem;
-  padding: 0.8rem;
-  border-radius: 8px;
-  background: var(--night);
-}
-
-.preview p { margin: 0 }
-
-/* On a phone, the tree takes the dialog's margins too. */
-@media (max-width: 480px) {
-  .preview { margin-inline: -1.5rem; padding-inline: 0.5rem; border-radius: 0 }
-}
