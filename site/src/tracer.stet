@@ -1,9 +1,9 @@
 // The best strategy's tree, with the controls to trace a limit and to zoom.
-import extra/gestures
 import extra/zoomable { Zoomable }
 import ./hotel { Floor }
 import ./night { Night }
 import ./paths { Path }
+import ./row_picker { RowPicker }
 import ./tree { Tree }
 import ./words
 
@@ -18,48 +18,24 @@ task follow_window {
 
 // A night that wasn't played has no route to mention.
 pub view Tracer(night: Night, best: [Path], edit traced: Floor, is_played: Bool) {
-  var taps = gestures.Taps.new()
-  var clicked: Floor? = none
-  var traced_before: Floor = 0
-
-  // The frame hears a click after its row does. A double one zooms, so its first pick is undone.
-  fn finish_click(event: PointerEvent) {
-    limit = @clicked.take() else @traced
-    if @taps.is_double(event) {
-      @traced = @traced_before
-    } else {
-      (@traced_before, @traced) = (@traced, limit)
-    }
-  }
-
   <p class="muted">
     "Read it from the left. Each bubble is a floor to test, and whatever the limit is, "
     "no branch runs past the target."
   </p>
   <div class="tracer">
-    <select aria-label="Limit to trace" value={Int(@traced)} on.change={@traced = Floor(value)}>
-      for limit in 0..=night.plan.hotel.floors {
-        <option value={limit}>"If the limit is {limit}"</option>
-      }
-    </select>
+    <LimitList floors={night.plan.hotel.floors} traced={edit @traced}/>
     if best.get(@traced) is some(path) { <Steps path={path}/> }
   </div>
-  <ul class="legend">
-    <li class="survived">"Up if the card survives"</li>
-    <li class="died">"Down if it dies"</li>
-    if is_played { <li class="yours">"Your route"</li> }
-  </ul>
-  <Zoomable label="The strategy tree" role="presentation" on.click={finish_click(event)}>
-    // A narrow window gets a narrower drawing, so that its text doesn't shrink.
-    <Tree
-      night={night}
-      best={best}
-      traced={@traced}
-      width={@window_width.clamp(440, 720)}
-      label="The best strategy as a tree{if is_played { ", with your route over it" } else { "" }}"
-      on.trace={@clicked = value}
-    />
-  </Zoomable>
+  <Legend is_played={is_played}/>
+  <FramedTree night={night} best={best} traced={edit @traced} is_played={is_played}/>
+}
+
+view LimitList(floors: Int, edit traced: Floor) {
+  <select aria-label="Limit to trace" value={Int(@traced)} on.change={@traced = Floor(value)}>
+    for limit in 0..=floors {
+      <option value={limit}>"If the limit is {limit}"</option>
+    }
+  </select>
 }
 
 view Steps(path: Path) {
@@ -69,4 +45,32 @@ view Steps(path: Path) {
     }
     <li>"{path.minutes} min"</li>
   </ol>
+}
+
+view Legend(is_played: Bool) {
+  <ul class="legend">
+    <li class="survived">"Up if the card survives"</li>
+    <li class="died">"Down if it dies"</li>
+    if is_played { <li class="yours">"Your route"</li> }
+  </ul>
+}
+
+view FramedTree(night: Night, best: [Path], edit traced: Floor, is_played: Bool) {
+  var picker = RowPicker()
+
+  <Zoomable
+    label="The strategy tree"
+    role="presentation"
+    on.click={@traced = @picker.click_frame(event, @traced)}
+  >
+    // A narrow window gets a narrower drawing, so that its text doesn't shrink.
+    <Tree
+      night={night}
+      best={best}
+      traced={@traced}
+      width={@window_width.clamp(440, 720)}
+      label="The best strategy as a tree{if is_played { ", with your route over it" } else { "" }}"
+      on.click_row={@picker.click_row(value)}
+    />
+  </Zoomable>
 }

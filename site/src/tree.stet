@@ -57,7 +57,14 @@ fn Frame.sidestep(self, fork: Fork, yours: Path) -> Int {
 }
 
 // `best` has a path for each limit, and the one for `traced` is picked out.
-pub view Tree(night: Night, best: [Path], traced: Floor, width: Int, label: Str, on.trace: Floor) {
+pub view Tree(
+  night: Night,
+  best: [Path],
+  traced: Floor,
+  width: Int,
+  label: Str,
+  on.click_row: Floor,
+) {
   floors = night.plan.hotel.floors
   frame = Frame { width, floors, minutes: max(night.dawn(), night.spent) }
   yours = paths.path_of(night.plan.hotel, night.trips)
@@ -73,7 +80,7 @@ pub view Tree(night: Night, best: [Path], traced: Floor, width: Int, label: Str,
         limit={limit}
         path={path}
         is_traced={limit == traced}
-        on.trace={on.trace(Floor(limit))}
+        on.click_row={on.click_row(Floor(limit))}
       />
     }
     for fork in forks {
@@ -123,7 +130,7 @@ view Bubble(frame: Frame, floor: Int, minute: Int, shift: Int = 0, ...g) {
 }
 
 // Where the strategy ends for one limit, and that limit's label at the right.
-view Leaf(frame: Frame, limit: Int, path: Path, is_traced: Bool, on.trace) {
+view Leaf(frame: Frame, limit: Int, path: Path, is_traced: Bool, on.click_row) {
   last = path.stops.last() else return
   (x, y) = (frame.x(path.minutes), frame.y(limit))
   labels = frame.width - label_width + bubble_width / 2 + 2
@@ -133,7 +140,7 @@ view Leaf(frame: Frame, limit: Int, path: Path, is_traced: Bool, on.trace) {
     class.traced={is_traced}
     data-limit={limit}
     role="presentation"
-    on.click={on.trace()}
+    on.click={on.click_row()}
   >
     <rect class="lane" y={y - row_height / 2} width={frame.width} height={row_height} rx="4"/>
     <path class="leader" d="M{x} {y}H{labels - 4}"/>
