@@ -7,6 +7,7 @@
   --panel: #131a3a;
   --line: #ffffff22;
   --brass: #e9bc6a;
+  --slate: #7b84b8;
   --survived: #62d9ad;
   --died: #ff8577;
   --dawn: #ffb3c7;

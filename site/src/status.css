@@ -85,5 +85,5 @@ dd { margin: 0; font-weight: 600 }
 
 @media (forced-colors: active) {
   .timeline { outline: 1px solid var(--muted-foreground) }
-  .key-card.dead .plastic { fill: #7b84b8 }
+  .key-card.dead .plastic { fill: var(--slate) }
 }

@@ -30,23 +30,29 @@ pub view Status(night: Night, day: Day?, is_practice: Bool) {
   </section>
 }
 
+// These minutes as a percentage of the time from the night's start until dawn.
+fn share_of(night: Night, minutes: Int) -> F64 {
+  (100.0 * F64(minutes) / F64(night.dawn())).round_to(1)
+}
+
+// The percentage of a trip's piece that comes before dawn, since it may run past the bar's end.
+fn room_in(night: Night, index: Size) -> F64 {
+  width = share_of(night, night.trips[index].minutes)
+  to_dawn = 100.0 - night.trips[..index].sum(earlier => share_of(night, earlier.minutes))
+  if width > to_dawn { (100.0 * max(0.0, to_dawn) / width).round_to(1) } else { 100.0 }
+}
+
 // The whole night as a bar that ends at dawn, with a piece for each trip.
 view Timeline(night: Night) {
-  fn share(minutes: Int) -> F64 { (100.0 * F64(minutes) / F64(night.dawn())).round_to(1) }
-
   <div class="timeline" aria-hidden="true">
     for i, trip in night.trips key i {
-      // A piece may run past the bar's end, so its number goes in the part that's before dawn.
-      width = share(trip.minutes)
-      to_dawn = 100.0 - night.trips[..i].sum(earlier => share(earlier.minutes))
-      room = if width > to_dawn { 100.0 * max(0.0, to_dawn) / width } else { 100.0 }
-      <span class="piece {trip.outcome.name}" style.width="{width}%">
-        <span class="room" style.width="{room.round_to(1)}%">
+      <span class="piece {trip.outcome.name}" style.width="{share_of(night, trip.minutes)}%">
+        <span class="room" style.width="{room_in(night, i)}%">
           <span class="digits" class.two={trip.floor >= 10}>"{trip.floor}"</span>
         </span>
       </span>
     }
-    <span class="overtime" style.left="{share(night.plan.target())}%"></span>
+    <span class="overtime" style.left="{share_of(night, night.plan.target())}%"></span>
   </div>
 }
 

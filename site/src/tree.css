@@ -17,7 +17,7 @@ path { fill: none; stroke-linejoin: round }
 
 .fork text, .stop text, .leaf text { dominant-baseline: central }
 .fork text, .stop text { font-weight: bold; text-anchor: middle }
-.fork rect { fill: #2b3468; stroke: #7b84b8 }
+.fork rect { fill: #2b3468; stroke: var(--slate) }
 .fork text { fill: white }
 .fork.traced rect { fill: white; stroke: white }
 .fork.traced text, .stop text { fill: var(--night) }
