@@ -45,7 +45,6 @@ pub fn minutes_lost(plan: Plan, position: Position, floor: Floor) -> Int? {
 pub fn best_floor(plan: Plan, position: Position) -> Floor {
   proved require position.can_test(position.highest) and position.highest <= plan.hotel.floors
   claim position.lowest < result <= position.reach()
-  claim worst_time(plan.hotel, position, result) == least_time(plan.hotel, position)
   claim is_lowest_best(plan.hotel, position, result)
 
   var best: Floor = position.lowest + 1

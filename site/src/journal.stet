@@ -223,7 +223,7 @@ fn score_after(moves: Moves) -> Score? {
 
 // Whatever the journal holds, a night on the page with a trip, a hint or a named limit in today's
 // hotel leaves no try. `accept` never gives one back that day, and begins no shift without one.
-pub proof fn no_try_after_a_look(journal: Journal, today: Day) {
+pub proof fn no_try_after_a_move(journal: Journal, today: Day) {
   spec moves = journal.moves()
   claim if moves.hotel == hotel_on(today)
       and (moves.floors.size > 0 or moves.is_practice or moves.named is not none) {

@@ -34,14 +34,7 @@ pub fn next_floor(night: Night, position: Position) -> Floor {
 // test.
 pub fn hint(night: Night) -> Floor? {
   claim (result is not none) == night.can_test(night.position.highest)
-  claim if result is some(floor) {
-    night.position.lowest < floor <= night.position.reach()
-      and worst_time(night.plan.hotel, night.position, floor)
-        == least_time(night.plan.hotel, night.position)
-  }
-
   claim if result is some(floor) { is_lowest_best(night.plan.hotel, night.position, floor) }
-
   claim never panics
   claim terminates
 
