@@ -1,6 +1,6 @@
 // The page as a whole.
-import test_tabs { css, open_tab }
-import ./helpers { figures, ride_to }
+import test_tabs { css, open_tab, wait }
+import ./helpers { figures, narration, pick, place, ride_to }
 
 with test_tabs
 
@@ -27,6 +27,33 @@ test "each trip is charged, and a dead card is gone" {
   expect tab.texts(css(".piece.survived")) == ["16"] and tab.texts(css(".piece.died")) == ["22"]
   expect tab.attribute(css(".piece.died"), "style") == "width: 22.7%;"
   expect tab.attribute(css(".overtime"), "style") == "left: 88.3%;"
+}
+
+test "the night that README.md walks through goes as it says" {
+  set_time_limit(2m)
+  tab = open_tab("/")
+  pick(tab, "The Annex")
+  expect figures(tab) == ["0 min", "128 min", "158 min"]
+  trips = [
+    (7, "Card 1 survived", 27, "floor 7 to floor 12."),
+    (10, "Card 1 died", 65, "floor 7 to floor 9."),
+    (8, "Card 2 survived", 93, "floor 8 to floor 9."),
+    (9, "Card 2 died", 128, "Only one limit is left. Name it!"),
+  ]
+
+  for (floor, answer, spent, limits) in trips {
+    for _ in 0..2 { tab.click(css(".story[data-floor='{floor}']")) }
+    wait(2s)
+    expect narration(tab).starts_with(answer) and narration(tab).ends_with(limits)
+    expect figures(tab)[0] == "{spent} min"
+  }
+
+  tab.click("Name floor 8 as the limit")
+  expect tab.texts(css(".verdict :is(h2, .rating)")) == ["A perfect night", "★★★"]
+  tab.click("Compare with the best strategy")
+  expect tab.is_focused(css(".review"))
+  tab.click("Next: The Grand")
+  expect place(tab) == "The Grand"
 }
 
 test "the whole game fits a small phone, and nothing in the review is cut off" {
